@@ -1,0 +1,44 @@
+// The cafe that a new plan starts from.
+import ./grid { Square }
+import ./layout { Layout, Station, Tile }
+
+table tile_for(symbol: u8) -> Tile {
+  '.'       => :floor
+  '#'       => :counter
+  '1'..='9' => :start(Int(symbol - '0'))
+  'C'       => :station(Station { name: "Coffee" })
+  'F'       => :station(Station { name: "Fridge" })
+  'G'       => :station(Station { name: "Grill" })
+  'P'       => :station(Station { name: "Prep" })
+  'S'       => :station(Station { name: "Sink" })
+  'X'       => :station(Station { name: "Pass" })
+  '^'       => :station(Station { name: "Oven", door: :north })
+  '>'       => :station(Station { name: "Oven", door: :east })
+  'v'       => :station(Station { name: "Oven", door: :south })
+  '<'       => :station(Station { name: "Oven", door: :west })
+  else      => panic("a sketch has only the symbols above")
+}
+
+// Makes a layout from rows of equal length, with one symbol for each square.
+pub fn sketch(rows: [Str]) -> Layout {
+  var room = Layout.bare(rows[0].size, rows.size)
+  for y, row in rows {
+    for x, symbol in row.bytes { room.tiles.set(Square { x, y }, tile_for(symbol)) }
+  }
+
+  room
+}
+
+// The fridge is in a far corner and the oven opens across the narrow aisle, so there's room to
+// improve.
+pub fn cafe() -> Layout {
+  sketch([
+    "##S###v##G##",
+    "#..........F",
+    "#..######..#",
+    "C..#P##P#..#",
+    "#..........#",
+    "#.1...2..3.#",
+    "###XX#######",
+  ])
+}
