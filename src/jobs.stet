@@ -1,0 +1,94 @@
+// The work of a rush: the recipes and the stack of orders. Nothing here depends on a layout.
+import unicode
+import ./layout { CookNumber }
+
+pub type WorkTurns = Int where 1 <= it <= 999
+
+// One visit in a recipe.
+pub data Stage { station: Text, turns: WorkTurns = 1 }
+
+pub data Recipe { name: Text, stages: List<Stage> }
+pub data Order { dish: Text, cook: CookNumber }
+pub data Jobs { recipes: List<Recipe> = [], orders: List<Order> = [] }
+
+// A stage of one order. `order` is that order's position in the stack.
+pub data Task { order: Size, dish: Text, stage: Stage }
+
+pub table RecipeProblem | message: Str {
+  no_stations           | "Write the dish, a colon and its stations, as in Toast: Fridge, Grill*3, Pass"
+  bad_name              | "A name can't be blank, or hold a comma, a colon, a star or a control character."
+  bad_turns             | "After a star, write from 1 to 999 turns of work."
+  name_taken            | "There's already a recipe with that name."
+}
+
+// Trims the name of a dish or a station, and refuses one that a recipe's line couldn't hold.
+pub fn parse_name(typed: Str) -> Text {
+  name = unicode.trim(typed)
+  if name.is_empty() or name.char_list().any(c => c is ',' | ':' | '*' or c.is_unsafe_to_print()) {
+    fail RecipeProblem.bad_name
+  }
+
+  name
+}
+
+fn parse_stage(typed: Str) -> Stage {
+  (name, count) = typed.cut('*')
+  station = parse_name(name)
+  digits = count else return Stage { station }
+  number = digits.trim().to_int() else fail RecipeProblem.bad_turns
+  turns = WorkTurns.of(number) else fail RecipeProblem.bad_turns
+  Stage { station, turns }
+}
+
+// Reads a line such as "Toast: Fridge, Grill*3, Pass", where the grill takes three turns.
+pub fn parse_recipe(line: Str) -> Recipe {
+  (name, some(stations)) = line.cut(':') else fail RecipeProblem.no_stations
+  if stations.is_blank() { fail RecipeProblem.no_stations }
+  Recipe { name: parse_name(name), stages: stations.split(',').map(part => parse_stage(part)) }
+}
+
+pub fn Stage.line(self) -> Text {
+  if @turns == 1 { @station } else { "{@station}*{@turns}" }
+}
+
+pub fn Recipe.line(self) -> Text { "{@name}: {@stages.map(stage => stage.line()).join(", ")}" }
+
+pub fn Jobs.add_recipe(edit self, take recipe: Recipe) {
+  if @recipes.any(other => other.name == recipe.name) { fail RecipeProblem.name_taken }
+  @recipes.push(recipe)
+}
+
+// The recipe keeps its orders, even under a new name.
+pub fn Jobs.replace_recipe(edit self, at: Size, take recipe: Recipe) {
+  former = @recipes[at].name
+  if recipe.name != former and @recipes.any(other => other.name == recipe.name) {
+    fail RecipeProblem.name_taken
+  }
+
+  for edit order in @orders {
+    if order.dish == former { order.dish = recipe.name }
+  }
+
+  @recipes[at] = recipe
+}
+
+// Its orders go with it.
+pub fn Jobs.remove_recipe(edit self, at: Size) {
+  removed = @recipes.remove(at)
+  @orders.retain(order => order.dish != removed.name)
+}
+
+// All that one cook has to do: their orders from the top of the stack, each in recipe order.
+pub fn Jobs.tasks_for(self, cook: CookNumber) -> List<Task> {
+  var tasks = List<Task>()
+  for position, order in @orders {
+    if order.cook != cook { continue }
+    recipe =
+      @recipes.first_where(each => each.name == order.dish) else panic("every order has a recipe")
+    for stage in recipe.stages {
+      tasks.push(Task { order: position, dish: order.dish, stage })
+    }
+  }
+
+  tasks
+}
