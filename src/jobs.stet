@@ -92,3 +92,8 @@ pub fn Jobs.tasks_for(self, cook: CookNumber) -> List<Task> {
 
   tasks
 }
+
+// The cooks who have orders, lowest number first.
+pub fn Jobs.cooks(self) -> List<CookNumber> {
+  Set.of(@orders.map(order => order.cook)).keys().sorted()
+}

@@ -31,3 +31,26 @@ pub fn Layout.door_of(self, square: Square) -> Square? {
 
 // A cook works from a square beside this one: the station itself, or an oven's open door.
 pub fn Layout.front_of(self, station: Square) -> Square { @door_of(station) else station }
+
+// Where the stations with this name stand, in reading order.
+pub fn Layout.stations_named(self, name: Str) -> List<Square> {
+  @tiles.squares().filter(square => @is_station(square, name))
+}
+
+// The floor squares from which any of these stations can be worked.
+pub fn Layout.work_squares(self, stations: [Square]) -> List<Square> {
+  stations
+    .flat_map(station => Direction.all.map(direction => @front_of(station).toward(direction)))
+    .filter(square => @is_floor(square))
+}
+
+pub fn Layout.start_of(self, cook: CookNumber) -> Square? {
+  @tiles.squares().first_where(square => @tiles.at(square) == :start(cook))
+}
+
+// Which squares could be walked on if nobody else were here and every door were shut.
+pub fn Layout.empty_floor(self) -> Grid<Bool> {
+  var is_open = grid.filled(@tiles.width, @tiles.height, false)
+  for square in is_open.squares() { is_open.set(square, @is_floor(square)) }
+  is_open
+}
