@@ -1,0 +1,70 @@
+// One cook's progress through their tickets, and the count of how they spent each turn.
+import ./grid { Square }
+import ./jobs { Task }
+import ./layout { CookNumber }
+
+pub data Tally { steps: Int = 0, waits: Int = 0, work: Int = 0 }
+
+pub fn Tally.turns(self) -> Int { @steps + @waits + @work }
+
+// What made a cook lose a turn.
+pub type Holdup =
+  | counter
+  | open_door
+  | cook(CookNumber)
+  | wrong_station
+  | station_in_use
+  | by_choice
+
+pub type Cook {
+  pub readonly number: CookNumber,
+  pub readonly square: Square,
+  pub readonly tasks: Frozen<List<Task>>,
+  // How many of the tasks are finished.
+  pub readonly done: Size = 0,
+  // The turns of work that have gone into the current task.
+  pub readonly worked: Size = 0,
+  pub readonly tally: Tally = Tally {},
+  // Why their latest turn was a wait, if it was.
+  pub readonly holdup: Holdup? = none,
+}
+
+pub fn Cook.new(number: CookNumber, square: Square, take tasks: List<Task>) -> Cook {
+  Cook { number, square, tasks: Frozen.of(tasks) }
+}
+
+// A cook leaves the kitchen after their last task.
+pub fn Cook.is_present(self) -> Bool { @done < @tasks.size }
+
+pub fn Cook.is_working(self) -> Bool { @worked > 0 }
+
+pub fn Cook.task(self) -> read Task {
+  require @is_present()
+
+  @tasks[@done]
+}
+
+pub fn Cook.step_to(edit self, square: Square) {
+  @square = square
+  @tally.steps += 1
+  @holdup = none
+}
+
+pub fn Cook.wait(edit self, holdup: Holdup) {
+  @tally.waits += 1
+  @holdup = holdup
+}
+
+pub fn Cook.work(edit self) {
+  @worked += 1
+  if @worked == @task().stage.turns {
+    @worked = 0
+    @done += 1
+  }
+
+  @tally.work += 1
+  @holdup = none
+}
+
+// The fixed rule: the higher number yields, unless they're in the middle of a task.
+pub fn Cook.yields_to(self, other: Cook) -> Bool { @number > other.number and not @is_working() }

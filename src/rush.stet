@@ -1,0 +1,140 @@
+// The rules of the rush. The owner and the autopilot only propose moves, and `Rush.play` decides
+// what comes of each, so the same rules bind every cook.
+import ./cooks { Cook, Holdup }
+import ./grid { Direction, Grid, Square }
+import ./jobs { Jobs }
+import ./layout { Layout }
+import ./readiness
+
+// How many turns an oven's door stays open after the work there ends.
+const door_linger = 2
+
+pub type Move = step(Direction) | work | wait
+
+// The steps that ended on a square, and the turns that were lost standing on it.
+pub data Wear { steps: Int = 0, waits: Int = 0 }
+
+pub type Rush {
+  pub readonly room: Layout,
+  // Those who have orders, lowest number first.
+  pub readonly cooks: List<Cook>,
+  // How many whole turns have been played.
+  pub readonly turn: Int = 0,
+  pub readonly wear: Grid<Wear>,
+  // For a station's square, the turn on which it's free again.
+  free_on: Grid<Int>,
+  // For a square that a door covers, the turn on which that's shut again.
+  shut_on: Grid<Int>,
+}
+
+pub fn Rush.new(room: Layout, work: Jobs) -> Rush {
+  readiness.check(room, work)
+  var crew = List<Cook>()
+  for number in work.cooks() {
+    start = room.start_of(number) else panic("a ready layout has every cook")
+    crew.push(Cook.new(number, start, work.tasks_for(number)))
+  }
+
+  (width, height) = (room.tiles.width, room.tiles.height)
+  Rush {
+    room,
+    cooks: crew,
+    wear: grid.filled(width, height, Wear {}),
+    free_on: grid.filled(width, height, 0),
+    shut_on: grid.filled(width, height, 0),
+  }
+}
+
+// The position in `cooks` of whoever moves next, or none once every dish is served.
+pub fn Rush.mover(self) -> Size? {
+  @cooks.find_where(cook => cook.is_present() and cook.tally.turns() == @turn)
+}
+
+pub fn Rush.is_over(self) -> Bool { @cooks.all(cook => not cook.is_present()) }
+
+pub fn Rush.has_open_door(self, square: Square) -> Bool { @turn < @shut_on.at(square) }
+
+pub fn Rush.is_free(self, station: Square) -> Bool { @turn >= @free_on.at(station) }
+
+// The position in `cooks` of whoever stands there.
+pub fn Rush.occupant(self, square: Square) -> Size? {
+  @cooks.find_where(cook => cook.is_present() and cook.square == square)
+}
+
+// What a move comes to. A squeeze names the cook who's passed, and work names the station.
+pub type Outcome = step(Square) | squeeze(Size) | start_work(Square) | keep_working | wait(Holdup)
+
+fn Rush.step_outcome(self, cook: Cook, direction: Direction) -> Outcome {
+  target = cook.square.toward(direction)
+  if not @room.is_floor(target) { return :wait(:counter) }
+  if @has_open_door(target) { return :wait(:open_door) }
+  other = @occupant(target) else return :step(target)
+
+  // Squeezing past takes a turn of waiting first, and mustn't push anyone onto an open door.
+  if @cooks[other].yields_to(cook) and cook.holdup is not none and not @has_open_door(cook.square) {
+    :squeeze(other)
+  } else {
+    :wait(:cook(@cooks[other].number))
+  }
+}
+
+fn Rush.work_outcome(self, cook: Cook) -> Outcome {
+  var holdup = Holdup.wrong_station
+  for station in @room.stations_named(cook.task().stage.station) {
+    if not cook.square.is_beside(@room.front_of(station)) { continue }
+    if @is_free(station) { return :start_work(station) }
+    holdup = :station_in_use
+  }
+
+  :wait(holdup)
+}
+
+// A cook who has begun a task stays until it's finished, whatever the move.
+pub fn Rush.outcome(self, cook: Cook, move: Move) -> Outcome {
+  if cook.is_working() { return :keep_working }
+
+  match move {
+    :step(direction) => @step_outcome(cook, direction)
+    :work => @work_outcome(cook)
+    :wait => :wait(:by_choice)
+  }
+}
+
+// Plays the next cook's move. One that isn't possible costs them a turn of waiting.
+pub fn Rush.play(edit self, move: Move) {
+  mover = @mover() else panic("nobody moves once the rush is over")
+  match @outcome(@cooks[mover], move) {
+    :step(target) => walk(edit @cooks[mover], target, edit @wear)
+    :squeeze(other) => {
+      (here, there) = (@cooks[mover].square, @cooks[other].square)
+      walk(edit @cooks[mover], there, edit @wear)
+      walk(edit @cooks[other], here, edit @wear)
+    }
+    :start_work(station) => {
+      end = @turn + @cooks[mover].task().stage.turns
+      @free_on.set(station, end)
+      if @room.door_of(station) is some(door) {
+        // Two ovens may open onto the same square.
+        @shut_on.set(door, max(@shut_on.at(door), end + door_linger))
+      }
+
+      @cooks[mover].work()
+    }
+    :keep_working => @cooks[mover].work()
+    :wait(holdup) => stand(edit @cooks[mover], holdup, edit @wear)
+  }
+
+  if @mover() is none { @turn += 1 }
+}
+
+fn walk(edit cook: Cook, target: Square, edit wear: Grid<Wear>) {
+  cook.step_to(target)
+  worn = wear.at(target)
+  wear.set(target, Wear { ..worn, steps: worn.steps + 1 })
+}
+
+fn stand(edit cook: Cook, holdup: Holdup, edit wear: Grid<Wear>) {
+  cook.wait(holdup)
+  worn = wear.at(cook.square)
+  wear.set(cook.square, Wear { ..worn, waits: worn.waits + 1 })
+}

@@ -1,0 +1,79 @@
+import ./cooks { Tally }
+import ./helpers { one_each }
+import ./sample { sketch }
+
+table move_for(symbol: u8) -> Move {
+  '^'  => :step(:north)
+  '>'  => :step(:east)
+  'v'  => :step(:south)
+  '<'  => :step(:west)
+  'w'  => :work
+  else => :wait
+}
+
+// Each word of `turns` is one turn, with a symbol for each cook who gets to move in it.
+fn after(rows: [Str], dishes: [Str], turns: Str) -> Rush {
+  var state = Rush.new(sketch(rows), one_each(dishes))
+  for number, word in turns.words().list() {
+    for symbol in word.bytes { state.play(move_for(symbol)) }
+    expect state.turn == number + 1
+  }
+
+  state
+}
+
+test "a dish doesn't advance at a later station of its recipe, or from a distance" {
+  state = after(["X1..F"], ["Fridge, Pass"], "w > w")
+  expect state.cooks[0].done == 0 and state.cooks[0].holdup == :wrong_station
+  expect after(["1.", ".F"], ["Fridge"], "w").cooks[0].done == 0
+}
+
+test "a dish is served after each station has had its turns, and every turn is counted" {
+  state = after(["X1.F"], ["Fridge*2, Pass"], "> w w - < w")
+  expect state.is_over() and state.cooks[0].tally == Tally { steps: 2, waits: 1, work: 3 }
+  expect state.wear.at(Square { x: 2, y: 0 }) == Wear { steps: 1, waits: 1 }
+}
+
+test "a cook can't walk away from a task" {
+  expect after([".1F"], ["Fridge*3"], "w < <").cooks[0].tally == Tally { work: 3 }
+}
+
+test "counters, stations and walls stop a cook" {
+  expect after(["#1F"], ["Fridge"], "< > ^ v").cooks[0].tally == Tally { waits: 4 }
+}
+
+test "a station serves one cook in a turn" {
+  state = after(["1F2"], ["Fridge*2", "Fridge"], "ww ww w")
+  expect state.is_over() and state.cooks[1].tally == Tally { waits: 2, work: 1 }
+}
+
+test "an oven's door blocks the aisle during the work, and for two turns after" {
+  state = after(["#v#F", "1.2."], ["Oven*2", "Fridge"], "w< w< < < <")
+  expect state.cooks[1].tally == Tally { steps: 1, waits: 4 }
+}
+
+test "a cook who's caught by a door can step off it, but can't push anyone onto it" {
+  rows = ["#v#F", ".12."]
+  expect after(rows, ["Fridge", "Oven, Fridge"], "-w <-").cooks[0].square.x == 0
+  expect after(rows, ["Fridge", "Oven, Fridge"], "-w >-").cooks[0].holdup == :cook(2)
+}
+
+test "the lower number gets a square that two cooks want" {
+  state = after(["2.1F"], ["Fridge", "Fridge"], "<>")
+  expect state.cooks[0].square.x == 1 and state.cooks[1].holdup == :cook(1)
+}
+
+test "the lower number squeezes past after a wait, which takes a step from each" {
+  state = after(["12F"], ["Fridge", "Fridge"], ">< >")
+  expect state.cooks.map(cook => cook.square.x) == [1, 0]
+  expect state.cooks.all(cook => cook.tally == Tally { steps: 1, waits: 1 })
+}
+
+test "nobody squeezes past a lower number, or a cook at work" {
+  expect after(["21F"], ["Fridge", "Fridge"], "-> -> ->").cooks[1].tally == Tally { waits: 3 }
+  expect after(["12F"], ["Fridge", "Fridge*9"], ">w >w >w").cooks[0].tally == Tally { waits: 3 }
+}
+
+test "a cook who has finished is out of the way" {
+  expect after(["21F"], ["Fridge", "Fridge"], "w> w").is_over()
+}
