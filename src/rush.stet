@@ -64,14 +64,21 @@ pub fn Rush.occupant(self, square: Square) -> Size? {
 // What a move comes to. A squeeze names the cook who's passed, and work names the station.
 pub type Outcome = step(Square) | squeeze(Size) | start_work(Square) | keep_working | wait(Holdup)
 
+// Squeezing past takes a turn of waiting first. It uses the other cook's move for this turn, and
+// mustn't push them onto an open door.
+fn Rush.can_squeeze(self, cook: Cook, other: Cook) -> Bool {
+  other.yields_to(cook)
+    and cook.holdup is not none
+    and other.tally.turns() == @turn
+    and not @has_open_door(cook.square)
+}
+
 fn Rush.step_outcome(self, cook: Cook, direction: Direction) -> Outcome {
   target = cook.square.toward(direction)
   if not @room.is_floor(target) { return :wait(:counter) }
   if @has_open_door(target) { return :wait(:open_door) }
   other = @occupant(target) else return :step(target)
-
-  // Squeezing past takes a turn of waiting first, and mustn't push anyone onto an open door.
-  if @cooks[other].yields_to(cook) and cook.holdup is not none and not @has_open_door(cook.square) {
+  if @can_squeeze(cook, @cooks[other]) {
     :squeeze(other)
   } else {
     :wait(:cook(@cooks[other].number))

@@ -74,6 +74,11 @@ test "nobody squeezes past a lower number, or a cook at work" {
   expect after(["12F"], ["Fridge", "Fridge*9"], ">w >w >w").cooks[0].tally == Tally { waits: 3 }
 }
 
+test "nobody is squeezed past twice in one turn" {
+  state = after(["213F"], ["Fridge", "Fridge", "Fridge"], "--- >>")
+  expect state.cooks.map(cook => cook.square.x) == [2, 0, 1]
+}
+
 test "a cook who has finished is out of the way" {
   expect after(["21F"], ["Fridge", "Fridge"], "w> w").is_over()
 }

@@ -1,5 +1,6 @@
 // The cafe that a new plan starts from.
 import ./grid { Square }
+import ./jobs { Jobs, Order }
 import ./layout { Layout, Station, Tile }
 
 table tile_for(symbol: u8) -> Tile {
@@ -41,4 +42,25 @@ pub fn cafe() -> Layout {
     "#.1...2..3.#",
     "###XX#######",
   ])
+}
+
+pub fn dinner() -> Jobs {
+  recipes = [
+    "Pizza: Fridge, Prep*2, Oven*5, Pass",
+    "Burger: Fridge, Grill*4, Prep, Pass",
+    "Salad: Fridge, Sink*2, Prep*3, Pass",
+    "Latte: Fridge, Coffee*3, Pass",
+  ].map(line => jobs.parse_recipe(line) catch _ { panic("the sample's recipes are well formed") })
+  orders: List<Order> = [
+    Order { dish: "Pizza", cook: 1 },
+    Order { dish: "Burger", cook: 2 },
+    Order { dish: "Salad", cook: 3 },
+    Order { dish: "Salad", cook: 1 },
+    Order { dish: "Pizza", cook: 2 },
+    Order { dish: "Latte", cook: 3 },
+    Order { dish: "Latte", cook: 1 },
+    Order { dish: "Burger", cook: 2 },
+    Order { dish: "Pizza", cook: 3 },
+  ]
+  Jobs { recipes, orders }
 }

@@ -1,0 +1,132 @@
+import random
+import ./cooks { Tally }
+import ./grid { Square }
+import ./helpers { one_each }
+import ./sample { sketch }
+
+fn finished(rows: [Str], dishes: [Str]) -> Rush {
+  var state = Rush.new(sketch(rows), one_each(dishes))
+  for _ in 0..200 { finish_turn(edit state) }
+  expect state.is_over()
+  state
+}
+
+test "a cook who's alone walks the shortest way, and never waits" {
+  state = finished(["1.#F", "X.#.", "#..."], ["Fridge*2, Pass"])
+  expect state.cooks[0].tally == Tally { steps: 10, work: 3 } and state.turn == 13
+}
+
+test "an open oven door sends a colleague the long way round" {
+  rows = ["###v###", "#.1.2.#", "F.###.#", "#.....#"]
+  expect finished(rows, ["Oven*20", "Fridge"]).cooks[1].tally == Tally { steps: 8, work: 1 }
+}
+
+test "when two meet in an aisle, the higher number goes round" {
+  state = finished(["F1...2X", "#.###.#", "#.....#"], ["Pass", "Fridge"])
+  expect state.cooks[0].tally == Tally { steps: 4, work: 1 }
+  expect state.cooks[1].tally == Tally { steps: 8, work: 1 }
+}
+
+test "with no way round, they squeeze past each other" {
+  state = finished(["F1..2X"], ["Pass", "Fridge"])
+  expect state.cooks.all(cook => cook.tally == Tally { steps: 3, waits: 1, work: 1 })
+}
+
+test "a cook queues for a station that's in use, unless it has a twin" {
+  dishes = ["Grill*5", "Grill"]
+  expect finished(["G1.2...#"], dishes).cooks[1].tally == Tally { steps: 2, waits: 3, work: 1 }
+  expect finished(["G1.2...G"], dishes).cooks[1].tally == Tally { steps: 3, work: 1 }
+}
+
+test "a dead end that's packed with cooks clears" {
+  dish = "Fridge, Pass, Fridge"
+  expect finished(["F4213X"], [dish, dish, dish, dish]).cooks.all(cook => cook.tally.work == 3)
+}
+
+// A cramped kitchen with four cooks, shuffled until it can cook its orders.
+fn random_rush(seed: u32) -> Rush {
+  var rng = random.new(seed)
+  names = ["Fridge", "Prep", "Oven", "Pass"]
+  loop {
+    var symbols = copy "1234FPPX{["^", ">", "v", "<"][rng.below(4)]}####...........".bytes
+    rng.shuffle(edit symbols)
+    text = symbols.utf8_lossy()
+    lines = List.filled_by(4, _ => {
+      List.filled_by(4, _ => "{names[rng.below(4)]}*{1 + rng.below(3)}").join(",")
+    })
+
+    room = sketch([text[..6], text[6..12], text[12..18], text[18..]])
+    return Rush.new(room, one_each([lines[0], lines[1], lines[2], lines[3]])) catch _ { continue }
+  }
+}
+
+test "every rush ends, with counts that match what an onlooker saw" (seed: u32) {
+  var state = random_rush(seed)
+  var seen = List.filled(4, Tally {})
+  while not state.is_over() {
+    before = copy state
+    finish_turn(edit state)
+    expect state.turn == before.turn + 1 and state.turn < 1000
+    for at, cook in state.cooks {
+      earlier = before.cooks[at]
+      if cook.square != earlier.square {
+        expect cook.square.is_beside(earlier.square) and not before.has_open_door(cook.square)
+        seen[at].steps += 1
+      } else if (cook.done, cook.worked) != (earlier.done, earlier.worked) {
+        seen[at].work += 1
+      } else if cook.is_present() {
+        seen[at].waits += 1
+      }
+    }
+  }
+
+  expect state.cooks.map(cook => cook.tally) == seen
+  expect state.cooks.all(cook => cook.tally.work == cook.tasks.sum(task => task.stage.turns))
+  worn = state.wear.squares().map(square => state.wear.at(square))
+  expect worn.sum(wear => wear.steps) == seen.sum(tally => tally.steps)
+  expect worn.sum(wear => wear.waits) == seen.sum(tally => tally.waits)
+}
+
+// The length of the cook's shortest open route from a square, found slowly from the rules' words.
+fn open_route_length(state: Rush, cook: Cook, from: Square) -> Int? {
+  squares = state.room.tiles.squares()
+  fronts = squares
+    .filter(
+      square => state.room.is_station(square, cook.task().stage.station) and state.is_free(square)
+    )
+    .map(station => state.room.front_of(station))
+  in_the_way = state.cooks
+    .filter(other => other.is_present() and (other.number < cook.number or other.worked > 0))
+    .map(other => other.square)
+  open = squares.filter(square => {
+    state.room.is_floor(square) and not state.has_open_door(square) and not in_the_way.has(square)
+  })
+
+  var reached: List<Square> = [from]
+  for length in 0..=open.size {
+    if reached.any(square => fronts.any(front => front.is_beside(square))) { return length }
+    reached = open.filter(square => reached.any(other => other.is_beside(square)))
+  }
+
+  none
+}
+
+test "a colleague who has an open route always follows a shortest one" (seed: u32) {
+  var state = random_rush(seed)
+  while state.mover() is some(mover) {
+    cook = state.cooks[mover]
+    move = choose(state, cook)
+    if not cook.is_working() and open_route_length(state, cook, cook.square) is some(length) {
+      if move is :step(direction) {
+        expect open_route_length(state, cook, cook.square.toward(direction)) == length - 1
+        if state.outcome(cook, move) is :wait(holdup) {
+          expect holdup is :cook(number) and number > cook.number
+        }
+      } else {
+        expect length == 0 and state.outcome(cook, move) is :start_work(_)
+      }
+    }
+
+    state.play(move)
+  }
+}
