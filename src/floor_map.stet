@@ -4,6 +4,7 @@ import extra/term_ui as ui
 import extra/tui { Style }
 import ./grid { Direction, Grid, Square }
 import ./layout { CookNumber, Layout, Tile }
+import ./rush { Rush, Wear }
 
 // A square is three columns wide, which leaves room for the start of a station's name.
 const cell_width = 3
@@ -11,9 +12,11 @@ const cell_width = 3
 pub data Cell { text: Text, style: Style = Style {} }
 
 const ink: tui.Color = :numbered(16)
-const counter_style = Style { color: :numbered(242) }
+const counter_style = Style { color: :numbered(240) }
 const station_style = Style { color: ink, background: :numbered(152) }
 const oven_style = Style { color: ink, background: :numbered(217) }
+const open_door = Cell { text: "═══", style: Style { color: :numbered(231), background: :red } }
+const goal = Cell { text: " ◆ ", style: Style { color: :green, bold: true } }
 
 table arrow(direction: Direction) -> Str {
   :north => "↑"
@@ -31,7 +34,7 @@ fn cook_cell(number: CookNumber) -> Cell {
 fn tile_cell(tile: Tile) -> Cell {
   match tile {
     :floor => Cell { text: "" }
-    :counter => Cell { text: "▒▒▒", style: counter_style }
+    :counter => Cell { text: "███", style: counter_style }
     :start(number) => cook_cell(number)
     :station(station) => Cell {
       text: station.name,
@@ -55,6 +58,68 @@ pub fn of_layout(room: Layout) -> Grid<Cell> {
   }
 
   cells
+}
+
+// The scale is fixed, so that two maps can be compared.
+table worn_path(steps: Int) -> Cell {
+  0      => Cell { text: "" }
+  1..=2  => Cell { text: " · ", style: Style { color: :numbered(137) } }
+  3..=5  => Cell { text: "░░░", style: Style { color: :numbered(137) } }
+  6..=11 => Cell { text: "▒▒▒", style: Style { color: :numbered(172) } }
+  else   => Cell { text: "▓▓▓", style: Style { color: :numbered(208) } }
+}
+
+// A square where cooks have waited shows how many turns they lost, on top of its worn path.
+fn floor_cell(wear: Wear) -> Cell {
+  path = worn_path(wear.steps)
+  if wear.waits == 0 { return path }
+
+  shade = path.text.char_list().first() else ' '
+  text = match wear.waits {
+    1..=9 => "{shade}{wear.waits}{shade}"
+    10..=99 => "{shade}{wear.waits}"
+    else => "99+"
+  }
+
+  Cell { text, style: Style { color: :red, bold: true } }
+}
+
+// The kitchen as it is now, with its worn paths. The squares in `goals` are marked.
+pub fn of_rush(state: Rush, goals: [Square] = []) -> Grid<Cell> {
+  var cells = of_layout(state.room)
+  for square in cells.squares() {
+    if state.has_open_door(square) {
+      cells.set(square, open_door)
+    } else if goals.has(square) {
+      cells.set(square, goal)
+    } else if state.room.is_floor(square) {
+      cells.set(square, floor_cell(state.wear.at(square)))
+    }
+  }
+
+  for cook in state.cooks {
+    if cook.is_present() { cells.set(cook.square, cook_cell(cook.number)) }
+  }
+
+  cells
+}
+
+pub fn legend() {
+  entries = [
+    (worn_path(1), "1+"),
+    (worn_path(3), "3+"),
+    (worn_path(6), "6+"),
+    (worn_path(12), "12+ steps"),
+    (floor_cell(Wear { waits: 4 }), "turns waited"),
+    (open_door, "open door"),
+  ]
+  var runs = List<tui.Run>()
+  for (cell, meaning) in entries {
+    runs.push(tui.Run { text: cell.text, style: cell.style })
+    runs.push(tui.Run { text: " {meaning}  ", style: ui.theme().muted })
+  }
+
+  ui.styled_text(runs, wraps: false)
 }
 
 // Cuts or pads text to the width of a square.

@@ -7,7 +7,7 @@ fn drawn(cells: Grid<Cell>, size: (Int, Int), focus: Square = Square { x: 0, y: 
 
 test "a layout shows its stations, counters, cooks and doors" {
   screen = drawn(of_layout(sketch(["Fv#", "1.."])), (20, 6))
-  expect screen.contains("│FriOve▒▒▒│") and screen.contains("│(1) ↓    │")
+  expect screen.contains("│FriOve███│") and screen.contains("│(1) ↓    │")
 }
 
 test "a room that doesn't fit scrolls to the focus" {
@@ -20,6 +20,13 @@ test "it can be drawn at any size" {
   (columns, rows) = (each(0..10), each(0..6))
   screen = drawn(of_layout(sketch(["F.", ".X"])), (columns, rows))
   expect screen.contains("Fri") == (columns >= 5 and rows >= 3)
+}
+
+test "a square gets darker with steps, and shows the turns lost on it" {
+  expect [0, 2, 3, 6, 12].map(steps => floor_cell(Wear { steps }).text)
+    == ["", " · ", "░░░", "▒▒▒", "▓▓▓"]
+  expect [9, 99, 100].map(waits => floor_cell(Wear { steps: 3, waits }).text)
+    == ["░9░", "░99", "99+"]
 }
 
 expect fitted("冷蔵庫") == "冷 "

@@ -1,3 +1,4 @@
+import extra/term_ui as ui
 import ./jobs { Jobs, Order }
 
 // One order for each line of stations. The first is cook 1's, the second is cook 2's, and so on.
@@ -10,4 +11,11 @@ pub fn one_each(lines: [Str]) -> Jobs {
   }
 
   work
+}
+
+// The text on a screen of 80 by 24 after these keys, with each run of spaces shortened to one.
+pub fn screen_after(keys: Str, view: fn(edit ui.ViewProvider)) -> Text {
+  var session = ui.Session.new((80, 24))
+  session.send_keys(keys, uses_alt: false)
+  session.render(view).text().lines().map(line => line.words().list().join(" ")).join("\n")
 }

@@ -6,7 +6,7 @@ import io
 import screen_io { ScreenIo }
 import terminal
 import extra/term_ui as ui
-import ./layout { Layout }
+import ./app { App, Plan }
 import ./sample
 import ./view
 
@@ -17,10 +17,10 @@ data Options is cli.Cli {}
 const time_to_stop = 5s
 
 // Takes over the terminal, runs the view until it ends, and then puts the terminal back.
-fn run_on_screen(edit app: Layout) -> ui.Ending {
+fn run_on_screen(edit state: App) -> ui.Ending {
   (ending, received) = terminal.full_screen(time_to_stop, screen => with ScreenIo = screen.io() {
-    ui.run(edit app, (edit draft, edit provider) => with ui.View = edit provider {
-      view.show(draft)
+    ui.run(edit state, (edit draft, edit provider) => with ui.View = edit provider {
+      view.show(edit draft)
     })
   })
 
@@ -31,8 +31,8 @@ fn run_on_screen(edit app: Layout) -> ui.Ending {
 
 fn main() -> u8 {
   _ = cli.read<Options>("dinner_rush") catch e { return cli.report(e) }
-  var app = sample.cafe()
-  ending = run_on_screen(edit app) catch e {
+  var state = App.new(Plan { room: sample.cafe(), work: sample.dinner() })
+  ending = run_on_screen(edit state) catch e {
     return io.report(1, "dinner_rush: can't use the terminal: {e}")
   }
 

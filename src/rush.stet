@@ -1,6 +1,6 @@
 // The rules of the rush. The owner and the autopilot only propose moves, and `Rush.play` decides
 // what comes of each, so the same rules bind every cook.
-import ./cooks { Cook, Holdup }
+import ./cooks { Cook, Holdup, Tally }
 import ./grid { Direction, Grid, Square }
 import ./jobs { Jobs }
 import ./layout { Layout }
@@ -51,6 +51,18 @@ pub fn Rush.mover(self) -> Size? {
 }
 
 pub fn Rush.is_over(self) -> Bool { @cooks.all(cook => not cook.is_present()) }
+
+// The cook for a map to follow: the lowest number who's still here, or the first once all have
+// left.
+pub fn Rush.lead(self) -> read Cook { @cooks.first_where(cook => cook.is_present()) else @cooks[0] }
+
+pub fn Rush.total(self) -> Tally {
+  Tally {
+    steps: @cooks.sum(cook => cook.tally.steps),
+    waits: @cooks.sum(cook => cook.tally.waits),
+    work: @cooks.sum(cook => cook.tally.work),
+  }
+}
 
 pub fn Rush.has_open_door(self, square: Square) -> Bool { @turn < @shut_on.at(square) }
 

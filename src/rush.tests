@@ -1,4 +1,3 @@
-import ./cooks { Tally }
 import ./helpers { one_each }
 import ./sample { sketch }
 

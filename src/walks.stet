@@ -1,6 +1,7 @@
 // A rush in which the owner walks cook 1, and the autopilot walks the rest.
 import ./autopilot
 import ./cooks { Cook }
+import ./grid { Direction }
 import ./jobs { Jobs }
 import ./layout { Layout }
 import ./rush { Move, Rush }
@@ -38,4 +39,15 @@ pub fn Walk.rewind(edit self, turn: Size) {
   played = replace(edit @moves, [])
   @state = @opening
   for move in played[..turn] { @play(move) }
+}
+
+// What an arrow key means. Walking into her next station works there, and walking into anything
+// else that's built in is a slip of the finger, which costs no turn.
+pub fn Walk.move_toward(self, direction: Direction) -> Move? {
+  cook = try @owner()
+  target = cook.square.toward(direction)
+  if @state.room.is_floor(target) { return :step(direction) }
+
+  is_next = @state.room.is_station(target, cook.task().stage.station)
+  if is_next and @state.room.door_of(target) is none { :work } else { none }
 }

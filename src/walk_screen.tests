@@ -1,0 +1,45 @@
+import ./app { Plan }
+import ./helpers { one_each, screen_after }
+import ./sample { sketch }
+
+fn after(keys: Str, dishes: [Str] = ["Fridge, Pass*2", "Oven*9"]) -> Text {
+  var state = App.new(Plan { room: sketch(["X1.F", "#v..", "2..."]), work: one_each(dishes) })
+  screen_after(keys, (edit provider) => with ui.View = edit provider { show(edit state) })
+}
+
+test "the screen shows the ticket, and where to stand" {
+  expect after("").contains("Fridge > Pass*2") and after("").contains("Pas(1) ◆ Fri")
+}
+
+test "each key is a turn for everyone" {
+  screen = after(each("l", "\x1b[C", "a"))
+  expect screen.contains("turn 1") and screen.contains("Press Space to work at Fridge.")
+  expect screen.contains("(2)═══") and screen.contains("at Oven, 1 of 9 0 0 1")
+}
+
+test "Up and Down walk too" {
+  expect after("l\x1b[B\x1b[A").contains("heading for Fridge 3 0 0")
+}
+
+test "Space works at the station, and so does walking into it" {
+  expect after(each("l ", "ll")).contains("✓Fridge > Pass*2")
+}
+
+test "a wall or the wrong station costs no turn, but working in the wrong place does" {
+  expect after("khj").contains("turn 0")
+  expect after(" ").contains("not at Fridge yet 0 1 0")
+}
+
+test "the end shows the totals and the worn floor" {
+  screen = after("l. h        ")
+  expect screen.contains("Every dish is served") and screen.contains("All 2 1 12")
+  expect screen.contains("Pas · 1 Fri")
+}
+
+test "turns can be taken back" {
+  expect after("l.\x7f") == after("l") and after(each("l. r", "\x7f")) == after("")
+}
+
+test "a plan that can't be cooked says why" {
+  expect after("l ", ["Wok"]).contains("There's no station named Wok.")
+}
