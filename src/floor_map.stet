@@ -146,8 +146,10 @@ pub fn show(title: Str, cells: Grid<Cell>, focus: Square) {
     ui.panel(title, width: :fixed(width), height: :fixed(height), () => ui.canvas((edit frame) => {
       left = first_shown(focus.x, frame.columns / cell_width, cells.width)
       top = first_shown(focus.y, frame.rows, cells.height)
-      for y in 0..frame.rows {
-        for x in 0..frame.columns / cell_width {
+
+      // Just after a room shrinks, the frame still has its earlier size.
+      for y in 0..min(frame.rows, cells.height) {
+        for x in 0..min(frame.columns / cell_width, cells.width) {
           cell = cells.at(Square { x: left + x, y: top + y })
           frame.put(x * cell_width, y, fitted(cell.text), cell.style)
         }

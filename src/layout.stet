@@ -54,3 +54,73 @@ pub fn Layout.empty_floor(self) -> Grid<Bool> {
   for square in is_open.squares() { is_open.set(square, @is_floor(square)) }
   is_open
 }
+
+// Moves whatever is on one square to another, and what was there goes the other way.
+pub fn Layout.exchange(edit self, from: Square, to: Square) {
+  (carried, displaced) = (copy @tiles.at(from), copy @tiles.at(to))
+  @tiles.set(to, carried)
+  @tiles.set(from, displaced)
+  for square in [to, from] {
+    if @room_for_door(square) is some(direction) { @set_door(square, direction) }
+  }
+}
+
+// If the door of this station is blocked, a side on which it could open.
+fn Layout.room_for_door(self, square: Square) -> Direction? {
+  if @is_floor(try @door_of(square)) { return none }
+  @open_sides(square).first()
+}
+
+fn Layout.open_sides(self, square: Square) -> List<Direction> {
+  Direction.all.filter(direction => @is_floor(square.toward(direction)))
+}
+
+fn Layout.set_door(edit self, square: Square, door: Direction?) {
+  if @tiles.at(square) is :station(station) {
+    @tiles.set(square, :station(Station { ..station, door }))
+  }
+}
+
+// Turns a station's door clockwise to the next side with floor. After the last, it has no door.
+pub fn Layout.turn_door(edit self, square: Square) {
+  :station(station) = @tiles.at(square) else return
+  passed = station.door.map(side => Int(side)) else -1
+  sides = @open_sides(square)
+  @set_door(square, sides.first_where(side => Int(side) > passed))
+}
+
+// The new cook gets the lowest number that's free.
+pub fn Layout.add_cook(edit self, square: Square) {
+  if @tiles.at(square) is :start(_) { return }
+
+  var number: CookNumber = 1
+  while @start_of(number) is not none { number += 1 }
+  @tiles.set(square, :start(number))
+}
+
+// Moves the right and bottom walls. It's none if that would cut off a station, a cook or all the
+// room.
+pub fn Layout.resized(self, width: Int, height: Int) -> Layout? {
+  if width < 1 or height < 1 { return none }
+
+  var room = Layout.bare(width, height)
+  for square in @tiles.squares() {
+    if room.tiles.has(square) {
+      room.tiles.set(square, @tiles.at(square))
+    } else if @tiles.at(square) is :station(_) | :start(_) {
+      return none
+    }
+  }
+
+  room
+}
+
+// The name of each kind of station, once.
+pub fn Layout.station_names(self) -> List<Text> {
+  var names = List<Text>()
+  for square in @tiles.squares() {
+    if @tiles.at(square) is :station(station) { names.push_unique(station.name) }
+  }
+
+  names
+}

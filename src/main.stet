@@ -8,7 +8,7 @@ import terminal
 import extra/term_ui as ui
 import ./app { App, Plan }
 import ./sample
-import ./view
+import ./view { View }
 
 // Tests a kitchen layout against a dinner rush.
 data Options is cli.Cli {}
@@ -16,11 +16,13 @@ data Options is cli.Cli {}
 // How long the program has to finish after a signal such as SIGTERM.
 const time_to_stop = 5s
 
+type State { app: App, view: View }
+
 // Takes over the terminal, runs the view until it ends, and then puts the terminal back.
-fn run_on_screen(edit state: App) -> ui.Ending {
+fn run_on_screen(edit state: State) -> ui.Ending {
   (ending, received) = terminal.full_screen(time_to_stop, screen => with ScreenIo = screen.io() {
     ui.run(edit state, (edit draft, edit provider) => with ui.View = edit provider {
-      view.show(edit draft)
+      draft.view.show(edit draft.app)
     })
   })
 
@@ -31,7 +33,8 @@ fn run_on_screen(edit state: App) -> ui.Ending {
 
 fn main() -> u8 {
   _ = cli.read<Options>("dinner_rush") catch e { return cli.report(e) }
-  var state = App.new(Plan { room: sample.cafe(), work: sample.dinner() })
+  opened = App.new(Plan { room: sample.cafe(), work: sample.dinner() })
+  var state = State { app: opened, view: View.new(opened) }
   ending = run_on_screen(edit state) catch e {
     return io.report(1, "dinner_rush: can't use the terminal: {e}")
   }

@@ -1,10 +1,46 @@
-// What the screen shows, and what each key does.
+// The tabs around the screens, and the keys that work on all of them.
 import extra/term_ui as ui
+import extra/tui { Style }
 import ./app { App }
+import ./layout_screen { LayoutScreen }
 import ./walk_screen
+import ./widgets
 
-pub fn show(edit state: App) {
-  walk_screen.show(edit state)
+table Tab | key: Char | title: Str {
+  walk    | '1'       | "Walk"
+  layout  | '2'       | "Layout"
+}
+
+pub type View { tab: Tab, layout: LayoutScreen }
+
+// A plan that can't be walked yet opens at its layout.
+pub fn View.new(state: App) -> View {
+  View { tab: if state.walk is :ready(_) { :walk } else { :layout }, layout: LayoutScreen.new() }
+}
+
+pub fn View.show(edit self, edit state: App) {
+  @tabs()
+  ui.component(@tab.name, () => match @tab {
+    :walk => walk_screen.show(edit state)
+    :layout => @layout.show(edit state)
+  })
+
+  if @tab is not :walk {
+    if state.walk is :not_ready(reason) { ui.text(reason.message(), style: widgets.bad) }
+    if ui.is_pressed(:char('u'), help: "undo edit") { state.undo() }
+  }
+
   if ui.is_pressed(:char('q'), help: "quit") { ui.quit() }
   ui.key_help()
+}
+
+fn View.tabs(edit self) {
+  ui.row(() => {
+    for tab in Tab.all {
+      ui.label(" {tab.key} {tab.title} ", style: Style { reverse: tab == @tab, bold: tab == @tab })
+      if ui.is_pressed(:char(tab.key)) { @tab = tab }
+    }
+
+    ui.label("Walk the Dinner Rush", style: ui.theme().muted, align: :right, width: :fill)
+  })
 }

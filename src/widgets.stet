@@ -41,3 +41,21 @@ pub fn table_head(columns: [ui.TableColumn]) {
 pub fn table_body(count: Size, row: fn(Size)) {
   ui.scroll_list("rows", count, takes_focus: false, height: :fixed(min(count, 4)), at => row(at))
 }
+
+// A line that's being typed into a dialog, and why it was last refused.
+pub data Draft { text: Text = "", problem: Text = "" }
+
+pub type Answer = typing | submitted | canceled
+
+pub fn ask(title: Str, hint: Str, edit draft: Draft) -> Answer {
+  var answer = Answer.typing
+  ui.dialog("ask", title, width: :fixed(70), () => {
+    ui.text(hint, style: ui.theme().muted)
+    if ui.text_input("line", edit draft.text) { answer = :submitted }
+    if not draft.problem.is_empty() { ui.text(draft.problem, style: bad) }
+    if ui.is_pressed(:escape) { answer = :canceled }
+    ui.label("enter accept  esc cancel", style: ui.theme().muted)
+  })
+
+  answer
+}
