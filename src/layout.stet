@@ -48,6 +48,13 @@ pub fn Layout.start_of(self, cook: CookNumber) -> Square? {
   @tiles.squares().first_where(square => @tiles.at(square) == :start(cook))
 }
 
+// The cooks who have a place to start, lowest number first.
+pub fn Layout.cooks(self) -> List<CookNumber> {
+  @tiles.squares()
+    .filter_map(square => if @tiles.at(square) is :start(cook) { some(cook) } else { none })
+    .sorted()
+}
+
 // Which squares could be walked on if nobody else were here and every door were shut.
 pub fn Layout.empty_floor(self) -> Grid<Bool> {
   var is_open = grid.filled(@tiles.width, @tiles.height, false)

@@ -3,19 +3,28 @@ import extra/term_ui as ui
 import extra/tui { Style }
 import ./app { App }
 import ./layout_screen { LayoutScreen }
+import ./orders_screen { OrdersScreen }
+import ./recipes_screen { RecipesScreen }
 import ./walk_screen
 import ./widgets
 
 table Tab | key: Char | title: Str {
   walk    | '1'       | "Walk"
   layout  | '2'       | "Layout"
+  recipes | '3'       | "Recipes"
+  orders  | '4'       | "Orders"
 }
 
-pub type View { tab: Tab, layout: LayoutScreen }
+pub type View { tab: Tab, layout: LayoutScreen, recipes: RecipesScreen, orders: OrdersScreen }
 
 // A plan that can't be walked yet opens at its layout.
 pub fn View.new(state: App) -> View {
-  View { tab: if state.walk is :ready(_) { :walk } else { :layout }, layout: LayoutScreen.new() }
+  View {
+    tab: if state.walk is :ready(_) { :walk } else { :layout },
+    layout: LayoutScreen.new(),
+    recipes: RecipesScreen.new(),
+    orders: OrdersScreen.new(),
+  }
 }
 
 pub fn View.show(edit self, edit state: App) {
@@ -23,6 +32,8 @@ pub fn View.show(edit self, edit state: App) {
   ui.component(@tab.name, () => match @tab {
     :walk => walk_screen.show(edit state)
     :layout => @layout.show(edit state)
+    :recipes => @recipes.show(edit state)
+    :orders => @orders.show(edit state)
   })
 
   if @tab is not :walk {

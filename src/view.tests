@@ -51,3 +51,38 @@ test "the cursor stays inside a room that shrinks" {
 test "the layout says what would stop the rush" {
   expect after("2x").screen.contains("There's no station named Pass.")
 }
+
+const up = "\x1b[A"
+const right = "\x1b[C"
+const left = "\x1b[D"
+const erase_line = "\x15"
+
+fn stack(typed: Typed) -> List<Text> {
+  typed.plan.work.orders.map(order => "{order.dish}/{order.cook}")
+}
+
+test "a recipe is added, with the kitchen's spelling of its stations" {
+  expect after("3aTea: fridge, PASS*2\r").screen.contains("Tea Fridge > Pass*2 0")
+}
+
+test "a recipe that's refused stays on the screen, to be corrected" {
+  expect after("3aTea: Pass*0\r").screen.contains("from 1 to 999")
+  expect after("3aTea: Pass*0\r\x7f4\r").screen.contains("Tea Pass*4 0")
+}
+
+test "a recipe is rewritten or removed, along with its orders" {
+  expect stack(after("3\r{erase_line}Soup: Pass\r")) == ["Soup/1"]
+  expect after("3xx\r4a").screen.contains("Write a recipe first.")
+}
+
+test "new orders are dealt to the cooks in turn" {
+  expect stack(after("2llc4aa")) == ["Dish 1/1", "Dish 1/2", "Dish 1/1"]
+  expect stack(after("4xxc]a")) == ["Dish 1/1"]
+}
+
+test "an order's dish, cook and place in the stack can be changed" {
+  setup = "2llc3aTea: Pass\raPie: Pass\r4a"
+  expect stack(after("{setup}{right}c")) == ["Dish 1/1", "Tea/1"]
+  expect stack(after("{setup}{left}[[")) == ["Pie/2", "Dish 1/1"]
+  expect stack(after("{setup}{up}]]x")) == ["Dish 1/2"]
+}

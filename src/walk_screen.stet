@@ -129,7 +129,7 @@ fn doing(cook: Cook) -> Text {
 }
 
 fn crew_row(cook: Cook) {
-  name = if cook.number == 1 { "1 (you)" } else { "{cook.number}" }
+  name = widgets.cook_name(cook.number)
   order = if cook.is_present() { "{cook.task().order + 1} {cook.task().dish}" } else { "" }
   style = Style { color: if cook.holdup is none { :usual } else { :red } }
   widgets.table_row(crew_columns, style, [name, order, doing(cook)] + counts(cook.tally))

@@ -6,6 +6,10 @@ import ./grid { Direction }
 pub const good = Style { color: :green, bold: true }
 pub const bad = Style { color: :red, bold: true }
 
+pub fn cook_name(number: Int) -> Text {
+  if number == 1 { "1 (you)" } else { "{number}" }
+}
+
 // The direction of the arrow key, or of h, j, k or l, that was just pressed.
 pub fn pressed_direction() -> Direction? {
   if ui.is_pressed(:up) or ui.is_pressed(:char('k')) { return :north }
