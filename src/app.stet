@@ -1,12 +1,17 @@
 // The owner's plan, and what she's doing with it. This module knows nothing about the screen.
 import unicode
+import ./comparisons { Comparison }
+import ./cooks { Tally }
+import ./grid { Square }
 import ./jobs { Jobs }
 import ./layout { Layout }
 import ./readiness { NotReady }
 import ./rush { Move }
 import ./walks { Walk }
 
-pub data Plan { room: Layout, work: Jobs }
+// `baseline` is the layout that `room` is compared with. A kitchen that's still being drawn has
+// none.
+pub data Plan { room: Layout, work: Jobs, baseline: Layout? = none }
 
 // How the plan already spells this station, so that typing "fridge" finds the Fridge.
 pub fn Plan.spelling(self, typed: Str) -> Text {
@@ -17,21 +22,34 @@ pub fn Plan.spelling(self, typed: Str) -> Text {
 
 pub type Prepared<T> = ready(T) | not_ready(NotReady)
 
+// Cook 1's counts from a rush that the owner walked to the end of her tickets.
+type HandWalk { room: Layout, work: Jobs, tally: Tally }
+
 pub type App {
   pub readonly plan: Plan,
   earlier_plans: List<Frozen<Plan>> = [],
   pub readonly walk: Prepared<Walk>,
+  pub readonly comparison: Prepared<Comparison>,
+  hand_walks: List<Frozen<HandWalk>> = [],
 }
 
 fn prepare_walk(plan: Plan) -> Prepared<Walk> {
   :ready(Walk.new(plan.room, plan.work) catch e { return :not_ready(e) })
 }
 
-pub fn App.new(plan: Plan) -> App { App { plan, walk: prepare_walk(plan) } }
+fn prepare_comparison(plan: Plan) -> Prepared<Comparison> {
+  baseline = plan.baseline else plan.room
+  :ready(Comparison.new(baseline, plan.room, plan.work) catch e { return :not_ready(e) })
+}
+
+pub fn App.new(plan: Plan) -> App {
+  App { plan, walk: prepare_walk(plan), comparison: prepare_comparison(plan) }
+}
 
 // A rush belongs to one plan, so it starts again with another.
 fn App.switch_to(edit self, take plan: Plan) {
   @walk = prepare_walk(plan)
+  @comparison = prepare_comparison(plan)
   @plan = plan
 }
 
@@ -52,9 +70,40 @@ pub fn App.undo(edit self) {
   if @earlier_plans.pop() is some(plan) { @switch_to(plan) }
 }
 
-pub fn App.play(edit self, move: Move) {
-  if edit @walk is :ready(walk) { walk.play(move) }
+// The first layout that's walked or rearranged becomes the baseline, if it can cook the orders.
+fn App.needs_baseline(self) -> Bool { @plan.baseline is none and @walk is :ready(_) }
+
+pub fn App.rearrange(edit self, from: Square, to: Square) {
+  if from == to { return }
+
+  var plan = copy @plan
+  if @needs_baseline() { plan.baseline = plan.room }
+  plan.room.exchange(from, to)
+  @set_plan(plan)
 }
+
+pub fn App.play(edit self, move: Move) {
+  if @needs_baseline() { @plan.baseline = @plan.room }
+  if edit @walk is :ready(walk) {
+    had_tickets = walk.owner() is not none
+    walk.play(move)
+    if had_tickets and walk.owner() is none {
+      tally = walk.state.cooks[0].tally
+      @hand_walks.push(Frozen.of(HandWalk { room: @plan.room, work: @plan.work, tally }))
+    }
+  }
+}
+
+// The owner's latest counts for the current jobs in this layout.
+pub fn App.walked_in(self, room: Layout) -> Tally? {
+  @hand_walks.last_where(walk => walk.room == room and walk.work == @plan.work)?.tally
+}
+
+pub fn App.advance_comparison(edit self, turns: Size) {
+  if edit @comparison is :ready(comparison) { comparison.advance(turns) }
+}
+
+pub fn App.restart_comparison(edit self) { @comparison = prepare_comparison(@plan) }
 
 pub fn App.rewind(edit self, turn: Size) {
   if edit @walk is :ready(walk) { walk.rewind(turn) }

@@ -13,9 +13,11 @@ pub fn one_each(lines: [Str]) -> Jobs {
   work
 }
 
-// The text on a screen of 80 by 24 after these keys, with each run of spaces shortened to one.
+// The text on a screen of 80 by 24 just after these keys, with each run of spaces shortened to one.
 pub fn screen_after(keys: Str, view: fn(edit ui.ViewProvider)) -> Text {
   var session = ui.Session.new((80, 24))
   session.send_keys(keys, uses_alt: false)
+  _ = session.render(view)
+  session.advance(1ms)
   session.render(view).text().lines().map(line => line.words().list().join(" ")).join("\n")
 }

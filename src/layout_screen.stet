@@ -93,7 +93,7 @@ fn LayoutScreen.draw(self, state: App) {
 
 fn LayoutScreen.carry(edit self, edit state: App, from: Square) {
   if ui.is_pressed(:enter, help: "put down") {
-    state.change((edit plan) => plan.room.exchange(from, @cursor))
+    state.rearrange(from, @cursor)
     @carried_from = none
   }
 

@@ -2,6 +2,7 @@
 import extra/term_ui as ui
 import extra/tui { Style }
 import ./app { App }
+import ./compare_screen { CompareScreen }
 import ./layout_screen { LayoutScreen }
 import ./orders_screen { OrdersScreen }
 import ./recipes_screen { RecipesScreen }
@@ -13,9 +14,16 @@ table Tab | key: Char | title: Str {
   layout  | '2'       | "Layout"
   recipes | '3'       | "Recipes"
   orders  | '4'       | "Orders"
+  compare | '5'       | "Compare"
 }
 
-pub type View { tab: Tab, layout: LayoutScreen, recipes: RecipesScreen, orders: OrdersScreen }
+pub type View {
+  tab: Tab,
+  layout: LayoutScreen,
+  recipes: RecipesScreen,
+  orders: OrdersScreen,
+  compare: CompareScreen,
+}
 
 // A plan that can't be walked yet opens at its layout.
 pub fn View.new(state: App) -> View {
@@ -24,6 +32,7 @@ pub fn View.new(state: App) -> View {
     layout: LayoutScreen.new(),
     recipes: RecipesScreen.new(),
     orders: OrdersScreen.new(),
+    compare: CompareScreen.new(),
   }
 }
 
@@ -34,6 +43,7 @@ pub fn View.show(edit self, edit state: App) {
     :layout => @layout.show(edit state)
     :recipes => @recipes.show(edit state)
     :orders => @orders.show(edit state)
+    :compare => @compare.show(edit state)
   })
 
   if @tab is not :walk {
@@ -49,7 +59,7 @@ fn View.tabs(edit self) {
   ui.row(() => {
     for tab in Tab.all {
       ui.label(" {tab.key} {tab.title} ", style: Style { reverse: tab == @tab, bold: tab == @tab })
-      if ui.is_pressed(:char(tab.key)) { @tab = tab }
+      if ui.is_pressed(:char(tab.key)) { (@tab, @compare) = (tab, CompareScreen.new()) }
     }
 
     ui.label("Walk the Dinner Rush", style: ui.theme().muted, align: :right, width: :fill)

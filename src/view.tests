@@ -1,3 +1,4 @@
+import random
 import ./app { Plan }
 import ./helpers { one_each, screen_after }
 import ./sample { sketch }
@@ -85,4 +86,53 @@ test "an order's dish, cook and place in the stack can be changed" {
   expect stack(after("{setup}{right}c")) == ["Dish 1/1", "Tea/1"]
   expect stack(after("{setup}{left}[[")) == ["Pie/2", "Dish 1/1"]
   expect stack(after("{setup}{up}]]x")) == ["Dish 1/2"]
+}
+
+const move_fridge = "2llll\rhhh\r"
+
+test "after a station is moved, the comparison gives exact counts for both layouts" {
+  screen = after("{move_fridge}5").screen
+  expect screen.contains("All 8 2 -6 0 0 0")
+  expect screen.contains(
+    "Now: 6 fewer steps and the same waits. Done on turn 4, against 10 before."
+  )
+}
+
+test "the owner's own walks are listed, until the orders change" {
+  keys = ".{"a".repeat(10)}{move_fridge}1..aaaa"
+  expect after("{keys}5").screen.contains("1, by hand 8 2 -6 1 2 +1")
+  screen = after("{keys}4a5").screen
+  expect screen.contains("All 16 4 -12") and not screen.contains("by hand")
+}
+
+test "the replay can be watched a turn at a time" {
+  screen = after("{move_fridge}5r...").screen
+  expect screen.contains("Replaying: turn 3") and screen.contains("All 3 2 -1")
+  expect after("{move_fridge}5r..\r").screen.contains("All 8 2 -6")
+}
+
+test "the layouts can be swapped, or the new one kept as the baseline" {
+  expect after("{move_fridge}5s").screen.contains("All 2 8 +6")
+  expect after("{move_fridge}5b").screen.contains("All 2 2 0")
+}
+
+test "a baseline that can't cook the orders isn't given easier ones" {
+  screen = after("{move_fridge}lsWok\r3\r, Wok\r5").screen
+  expect screen.contains("The baseline can't cook these orders. There's no station named Wok.")
+}
+
+test "no keys break a screen of any size, and undo gets the plan back" (seed: u32) {
+  var rng = random.new(seed), state = App.new(galley())
+  var view = View.new(state), session = ui.Session.new((80, 24))
+  keys = "12345hjklsdcxaubr.[]-+ \r\r\x1b\x7f".char_list().map(key => "{key}")
+    + [up, left, right, "Tea: Pass\r"].map(key => "{key}")
+  for _ in 0..100 {
+    session.send_keys(keys[rng.below(keys.size)])
+    session.advance(100ms)
+    session.resize((rng.below(90), rng.below(30)))
+    _ = session.render((edit provider) => with ui.View = edit provider { view.show(edit state) })
+  }
+
+  for _ in 0..100 { state.undo() }
+  expect state.plan.room == galley().room and state.plan.work == galley().work
 }

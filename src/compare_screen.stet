@@ -1,0 +1,142 @@
+// The screen that replays the orders in the baseline and in the current layout, side by side.
+import extra/term_ui as ui
+import extra/tui { Style }
+import ./app { App }
+import ./comparisons { Comparison }
+import ./cooks { Tally }
+import ./floor_map
+import ./rush { Rush }
+import ./widgets
+
+const columns = [
+  ui.TableColumn { title: "Cook" },
+  ui.TableColumn { title: "Steps before", width: :fixed(12), align: :right },
+  ui.TableColumn { title: "now", width: :fixed(7), align: :right },
+  ui.TableColumn { title: "change", width: :fixed(7), align: :right },
+  ui.TableColumn { title: "Waits before", width: :fixed(15), align: :right },
+  ui.TableColumn { title: "now", width: :fixed(7), align: :right },
+  ui.TableColumn { title: "change", width: :fixed(7), align: :right },
+]
+
+// Even skipping to the end goes a few turns at a time, so that keys work during a long rush.
+table Pace | period: Duration | turns: Size {
+  skipping | 1ms              | 50
+  watching | 150ms            | 1
+}
+
+// `pace` is none while the replay is paused.
+pub type CompareScreen { pace: Pace? = :skipping }
+
+pub fn CompareScreen.new() -> CompareScreen { CompareScreen {} }
+
+pub fn CompareScreen.show(edit self, edit state: App) {
+  match state.comparison {
+    :ready(comparison) => draw(state, comparison)
+    :not_ready(reason) => {
+      if state.walk is :ready(_) {
+        ui.text("The baseline can't cook these orders. {reason.message()}", style: widgets.bad)
+        ui.text("Press b to make the current layout the baseline.")
+      }
+
+      ui.spacer()
+    }
+  }
+
+  @replay(edit state)
+  if ui.is_pressed(:char('b'), help: "keep as baseline") {
+    state.change((edit plan) => plan.baseline = plan.room)
+  }
+
+  if ui.is_pressed(:char('s'), help: "swap") and state.plan.baseline is some(baseline) {
+    state.set_plan(app.Plan { ..state.plan, room: baseline, baseline: state.plan.room })
+  }
+}
+
+fn CompareScreen.replay(edit self, edit state: App) {
+  if ui.is_pressed(:char('r'), help: "replay") {
+    state.restart_comparison()
+    @pace = :watching
+  }
+
+  if not (state.comparison is :ready(comparison) and not comparison.is_over()) {
+    @pace = :skipping
+    return
+  }
+
+  if ui.is_pressed(:char(' '), help: if @pace is none { "play" } else { "pause" }) {
+    @pace = if @pace is none { :watching } else { none }
+  }
+
+  if ui.is_pressed(:char('.'), help: "step") {
+    @pace = none
+    state.advance_comparison(1)
+  }
+
+  if ui.is_pressed(:enter, help: "skip") { @pace = :skipping }
+  if @pace is some(pace) and ui.every(pace.name, pace.period) {
+    state.advance_comparison(pace.turns)
+  }
+}
+
+fn draw(state: App, comparison: Comparison) {
+  before = comparison.before
+  after = comparison.after
+  ui.row(height: :fill, () => {
+    kitchen("Before (baseline)", before)
+    kitchen("Now", after)
+  })
+
+  floor_map.legend()
+  orders = state.plan.work.orders.size.with_noun("order", "orders")
+  ui.panel("The same {orders}, with every cook on autopilot", () => {
+    widgets.table_head(columns)
+    widgets.table_body(before.cooks.size, at => {
+      cook = before.cooks[at]
+      widgets.table_row(columns, Style {}, row("{cook.number}", cook.tally, after.cooks[at].tally))
+    })
+
+    widgets.fixed_row(columns, Style { bold: true }, row("All", before.total(), after.total()))
+    (earlier, later) = (state.walked_in(before.room), state.walked_in(after.room))
+    if earlier is not none or later is not none {
+      widgets.fixed_row(columns, ui.theme().muted, row("1, by hand", earlier, later))
+    }
+  })
+
+  ui.text(verdict(comparison), style: Style { bold: true })
+}
+
+fn kitchen(title: Str, state: Rush) {
+  floor_map.show(title, floor_map.of_rush(state), state.lead().square)
+}
+
+fn row(title: Text, before: Tally?, after: Tally?) -> List<Text> {
+  [title] + counts(before?.steps, after?.steps) + counts(before?.waits, after?.waits)
+}
+
+fn counts(before: Int?, after: Int?) -> List<Text> {
+  change = if before is some(first) and after is some(second) {
+    if second > first { "+{second - first}" } else { "{second - first}" }
+  } else {
+    ""
+  }
+
+  [before.map(count => "{count}") else "", after.map(count => "{count}") else "", change]
+}
+
+fn difference(change: Int, noun: Str) -> Text {
+  if change == 0 { return "the same {noun}s" }
+  "{change.abs()} {if change < 0 { "fewer" } else { "more" }} {noun}{if change.abs() == 1 { "" } else { "s" }}"
+}
+
+fn verdict(comparison: Comparison) -> Text {
+  before = comparison.before
+  after = comparison.after
+  if not comparison.is_over() { return "Replaying: turn {max(before.turn, after.turn)}" }
+  if before.room == after.room {
+    return "The layouts are the same. Move a station in Layout, and come back."
+  }
+
+  steps = difference(after.total().steps - before.total().steps, "step")
+  waits = difference(after.total().waits - before.total().waits, "wait")
+  "Now: {steps} and {waits}. Done on turn {after.turn}, against {before.turn} before."
+}

@@ -1,0 +1,18 @@
+import ./grid { Square }
+import ./sample
+
+fn finished(baseline: Layout, room: Layout) -> Comparison {
+  var comparison = Comparison.new(baseline, room, sample.dinner())
+  comparison.advance(1000)
+  expect comparison.is_over()
+  comparison
+}
+
+test "a layout's rush is the same on either side, whatever it's compared with" {
+  var moved = sample.cafe()
+  moved.exchange(Square { x: 11, y: 1 }, Square { x: 5, y: 3 })
+  (forward, backward) = (finished(sample.cafe(), moved), finished(moved, sample.cafe()))
+  expect forward.before == backward.after and forward.after == backward.before
+  expect forward.after.total().steps < forward.before.total().steps
+  expect forward.after.total().work == forward.before.total().work
+}
