@@ -1,28 +1,60 @@
-// dinner_rush
+// dinner_rush [FILE]
 //
-// Shows a screen on the terminal until the user quits.
+// Opens a kitchen plan on the terminal, and saves it as it changes.
 import cli
 import io
 import screen_io { ScreenIo }
+import system
 import terminal
 import extra/term_ui as ui
 import ./app { App, Plan }
+import ./jobs { Jobs }
+import ./layout { Layout }
+import ./plan_file
 import ./sample
+import ./storage { Storage }
 import ./view { View }
+import ./widgets
 
-// Tests a kitchen layout against a dinner rush.
-data Options is cli.Cli {}
+// Tests a kitchen's layout against a dinner rush. A new FILE starts as an empty room. With no FILE,
+// it opens a sample cafe, which is kept in sample-cafe.json.
+data Options { file: cli.File? }
+
+Options is cli.Cli { file as "FILE" }
 
 // How long the program has to finish after a signal such as SIGTERM.
 const time_to_stop = 5s
+const save_interval = 500ms
 
-type State { app: App, view: View }
+type State { app: App, view: View, storage: Storage, save_problem: Text = "" }
+
+fn open(options: Options) -> Storage {
+  if options.file is some(file) {
+    return Storage.open(file.path(), Plan { room: Layout.bare(12, 7), work: Jobs {} })
+  }
+
+  cafe = Plan { room: sample.cafe(), work: sample.dinner(), baseline: sample.cafe() }
+  Storage.open("sample-cafe.json", cafe)
+}
+
+// A save that fails is reported, and tried again.
+fn autosave(edit state: State) {
+  if state.app.plan == state.storage.plan { return state.save_problem.clear() }
+
+  if ui.every("save", save_interval) {
+    state.storage.save(state.app.plan) catch e { state.save_problem = "Not saved: {e}" }
+  }
+
+  if not state.save_problem.is_empty() { ui.text(state.save_problem, style: widgets.bad) }
+}
 
 // Takes over the terminal, runs the view until it ends, and then puts the terminal back.
 fn run_on_screen(edit state: State) -> ui.Ending {
+  options = ui.Options { uses_alt: false, uses_mouse: false }
   (ending, received) = terminal.full_screen(time_to_stop, screen => with ScreenIo = screen.io() {
-    ui.run(edit state, (edit draft, edit provider) => with ui.View = edit provider {
+    ui.run(edit state, options, (edit draft, edit provider) => with ui.View = edit provider {
       draft.view.show(edit draft.app)
+      autosave(edit draft)
     })
   })
 
@@ -32,14 +64,26 @@ fn run_on_screen(edit state: State) -> ui.Ending {
 }
 
 fn main() -> u8 {
-  _ = cli.read<Options>("dinner_rush") catch e { return cli.report(e) }
-  opened = App.new(Plan { room: sample.cafe(), work: sample.dinner() })
-  var state = State { app: opened, view: View.new(opened) }
+  options = cli.read<Options>("dinner_rush") catch e { return cli.report(e) }
+  file = open(options) catch e {
+    return match e {
+      io.Error(problem) => io.report(1, "dinner_rush: can't read the plan: {problem}")
+      plan_file.Invalid(problem) =>
+        io.report(1, "dinner_rush: that isn't a valid plan: {system.unquoted_line(problem.reason)}")
+    }
+  }
+
+  opened = App.new(file.plan)
+  var state = State { app: opened, view: View.new(opened), storage: file }
   ending = run_on_screen(edit state) catch e {
     return io.report(1, "dinner_rush: can't use the terminal: {e}")
   }
 
-  // Save the user's work however it ended, but act on what they chose only after a quit.
+  state.storage.save(state.app.plan) catch e {
+    Console.print(plan_file.encode(state.app.plan))
+    return io.report(1, "dinner_rush: can't save the plan, so it's printed above: {e}")
+  }
+
   match ending {
     :quit => 0
     :interrupted => 130  // as a shell reports Ctrl-C

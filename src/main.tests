@@ -1,9 +1,11 @@
 // These tests run the real main on a fake terminal. Time is simulated, so waiting takes no time.
 import sockets { FakeSignals }
-import system { FakeEnv, FakeLog, FakeStdin, FakeStdout }
+import system { FakeDisk, FakeEnv, FakeLog, FakeStdin, FakeStdout }
+import tasks
 import unix { FakeTerminal }
 
 with Env = FakeEnv.new(),
+  Fs, Disk, FileInfo, FileControl = FakeDisk.new(),
   Log = FakeLog.new(),
   Signals = FakeSignals.new(),
   Stdin = FakeStdin { input: [], stays_open: true },
@@ -34,4 +36,48 @@ test "the terminal is put back after SIGTERM" {
 test "it says so if there's no terminal" {
   Terminal.attached = false
   expect main() == 1 and Log.lines.any(line => line.contains("can't use the terminal"))
+}
+
+fn saved_orders() -> Int {
+  plan_file.decode(io.read("sample-cafe.json")).work.orders.size
+}
+
+test "walking the sample writes no file" {
+  run_as_written()
+  Stdin.after(1s, "aaa5q")
+  expect main() == 0 and not io.exists("sample-cafe.json")
+}
+
+test "an edit is there on the next run, however this one ends" {
+  run_as_written()
+  Stdin.after(1s, "4a{each("q", "\x03")}")
+  _ = main()
+  Stdin.after(1s, "4a")
+  Signals.after(1100ms, :term)
+  _ = main()
+  expect saved_orders() == 11
+}
+
+test "a file that isn't a plan is left alone" {
+  run_as_written()
+  io.save("sample-cafe.json", "my novel")
+  expect main() == 1 and Log.lines.any(line => line.contains("isn't a valid plan"))
+  expect io.read_text("sample-cafe.json") == "my novel"
+}
+
+test "edits are saved as they're made, but not over someone else's" {
+  run_as_written()
+  Stdin.after(1s, "4a")
+  Stdin.after(3s, "a")
+  Stdin.after(5s, "q")
+  _ = tasks.all(
+    () => { expect main() == 1 },
+    () => {
+      _ = tasks.sleep(2s)
+      expect saved_orders() == 10
+      io.save("sample-cafe.json", "theirs")
+    },
+  )
+  expect io.read_text("sample-cafe.json") == "theirs"
+  expect Stdout.out.contains("Not saved") and Stdout.out.contains(`"dish": "Pizza"`)
 }
