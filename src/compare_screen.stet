@@ -43,7 +43,7 @@ pub fn CompareScreen.show(edit self, edit state: App) {
   }
 
   @replay(edit state)
-  if ui.is_pressed(:char('b'), help: "keep as baseline") {
+  if ui.is_pressed(:char('b'), help: "baseline") {
     state.change((edit plan) => plan.baseline = plan.room)
   }
 

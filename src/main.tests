@@ -55,7 +55,7 @@ test "an edit is there on the next run, however this one ends" {
   Stdin.after(1s, "4a")
   Signals.after(1100ms, :term)
   _ = main()
-  expect saved_orders() == 11
+  expect saved_orders() == sample.dinner().orders.size + 2
 }
 
 test "a file that isn't a plan is left alone" {
@@ -74,7 +74,7 @@ test "edits are saved as they're made, but not over someone else's" {
     () => { expect main() == 1 },
     () => {
       _ = tasks.sleep(2s)
-      expect saved_orders() == 10
+      expect saved_orders() == sample.dinner().orders.size + 1
       io.save("sample-cafe.json", "theirs")
     },
   )

@@ -36,11 +36,11 @@ pub fn cafe() -> Layout {
   sketch([
     "##S###v##G##",
     "#..........F",
-    "#..######..#",
-    "C..#P##P#..#",
+    "#.########.#",
+    "C.######P#.#",
     "#..........#",
-    "#.1...2..3.#",
-    "###XX#######",
+    "#.1.2.3.4###",
+    "###X########",
   ])
 }
 
@@ -52,15 +52,18 @@ pub fn dinner() -> Jobs {
     "Latte: Fridge, Coffee*3, Pass",
   ].map(line => jobs.parse_recipe(line) catch _ { panic("the sample's recipes are well formed") })
   orders: List<Order> = [
-    Order { dish: "Pizza", cook: 1 },
-    Order { dish: "Burger", cook: 2 },
-    Order { dish: "Salad", cook: 3 },
     Order { dish: "Salad", cook: 1 },
-    Order { dish: "Pizza", cook: 2 },
-    Order { dish: "Latte", cook: 3 },
-    Order { dish: "Latte", cook: 1 },
     Order { dish: "Burger", cook: 2 },
     Order { dish: "Pizza", cook: 3 },
+    Order { dish: "Pizza", cook: 4 },
+    Order { dish: "Pizza", cook: 1 },
+    Order { dish: "Salad", cook: 2 },
+    Order { dish: "Latte", cook: 3 },
+    Order { dish: "Burger", cook: 4 },
+    Order { dish: "Latte", cook: 1 },
+    Order { dish: "Pizza", cook: 2 },
+    Order { dish: "Salad", cook: 3 },
+    Order { dish: "Pizza", cook: 4 },
   ]
   Jobs { recipes, orders }
 }

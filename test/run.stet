@@ -1,7 +1,6 @@
 // Types into the built program, PROGRAM, on a terminal of its own, and checks what it draws.
-//
-// Keep this to starting, a key or two and quitting. Test whole screens with a ui.Session.
 import exec
+import io
 import net
 import settings
 import tasks
@@ -10,12 +9,13 @@ import extra/tui
 // Plays the program's output on `screen`, which is a terminal emulator, until that shows `text`.
 fn wait_for(terminal: net.Conn, edit screen: tui.Pane, text: Str) {
   while not screen.frame(0).text().contains(text) {
-    output = tasks.limit_waits(10s, () => terminal.next()) catch _ { none }
+    output = tasks.limit_waits(30s, () => terminal.next()) catch _ { none }
     _ = screen.push(output else panic("it didn't show {text}, but {screen.frame(0).text()}"))
   }
 }
 
-fn main() {
+// Opens plan.json, types each group of keys, waits for the text that goes with it, and quits.
+fn play(steps: [(Str, Str)]) {
   program = settings.program("PROGRAM") else panic("PROGRAM isn't set")
   options = exec.Start {
     input: :terminal,
@@ -25,14 +25,51 @@ fn main() {
     input_permit: exec.any_input(),
   }
 
-  // To pass arguments, write "{program} ARG" in place of `program`.
-  :started(child) = exec.start(program, options) else panic("it didn't start")
+  :started(child) = exec.start("{program} plan.json", options) else panic("it didn't start")
   terminal = Exec.stream(child, :input) else panic("it has no terminal")
   var screen = tui.Pane.new(80, 24, 0)
-  wait_for(terminal, edit screen, "Kitchen")
+  wait_for(terminal, edit screen, "Walk the Dinner Rush")
+  for (keys, text) in steps {
+    terminal.add(keys.bytes)
+    wait_for(terminal, edit screen, text)
+  }
+
   terminal.add("q".bytes)
 
   // Read to the end, since it can't end while the terminal's buffer is full.
   while tasks.limit_waits(10s, () => terminal.next()) is not none {}
   if not exec.wait_for_end(child) is :exited(0) { panic("it didn't end cleanly") }
+}
+
+// A hotel's kitchen of 40 by 30 squares, with rows of counters, 12 cooks and 500 orders.
+fn hotel() -> Text {
+  rows = List.filled_by(
+    30,
+    y => "\"{(if y % 3 == 2 { ".########." } else { ".........." }).repeat(4)}\"",
+  )
+  stations = List.filled_by(9, at => {
+    door = if at % 3 == 0 { `, "door": "north"` } else { "" }
+    "\{\"name\": \"S{at}\", \"x\": {at % 4 * 10 + 4}, \"y\": {at * 3 + 2}{door}}"
+  })
+
+  cooks = List.filled_by(12, at => "\{\"number\": {at + 1}, \"x\": {at}, \"y\": 0}")
+  recipes = List.filled_by(7, at => "\"D{at}: S{at}*2, S{(at + 3) % 8}*4, S{(at + 5) % 8}, S8\"")
+  orders = List.filled_by(500, at => "\{\"dish\": \"D{at % 7}\", \"cook\": {at % 12 + 1}}")
+  layout = "\"rows\": [{rows.join(",")}], \"stations\": [{stations.join(",")}], \"cooks\": [{cooks.join(",")}]"
+  "\{\"layout\": \{{layout}}, \"recipes\": [{recipes.join(",")}], \"orders\": [{orders.join(",")}]}"
+}
+
+fn main() {
+  // Enter a kitchen from nothing, walk it, and move the grill two squares closer.
+  play([
+    ("cllllsGrill\r3aToast: grill*2\r4a1", "Order 1: Toast"),
+    ("lll  ", "Every dish is served, in 5"),
+    ("2\rhh\r5", "Now: 2 fewer steps"),
+  ])
+
+  // Both layouts are still there on the next run.
+  play([("5", "Now: 2 fewer steps")])
+
+  io.save("plan.json", hotel())
+  play([("aaa", "After turn 3"), ("5", "The layouts are the same.")])
 }
