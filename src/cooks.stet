@@ -28,6 +28,8 @@ pub type Cook {
   // Why their latest turn was a wait, if it was.
   pub readonly holdup: Holdup? = none,
 }
+  claim @done <= @tasks.size
+  claim if @done < @tasks.size { @worked < @tasks[@done].stage.turns } else { @worked == 0 }
 
 pub fn Cook.new(number: CookNumber, square: Square, take tasks: List<Task>) -> Cook {
   Cook { number, square, tasks: Frozen.of(tasks) }
@@ -56,8 +58,11 @@ pub fn Cook.wait(edit self, holdup: Holdup) {
 }
 
 pub fn Cook.work(edit self) {
-  @worked += 1
-  if @worked == @task().stage.turns {
+  require @is_present()
+
+  if @worked + 1 < @task().stage.turns {
+    @worked += 1
+  } else {
     @worked = 0
     @done += 1
   }

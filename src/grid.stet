@@ -23,6 +23,11 @@ pub type Grid<T> { pub readonly width: Size, pub readonly height: Size, rows: Li
   claim @rows.size == @height and every row in @rows { row.size == @width }
 
 pub fn filled<T: Copy>(width: Size, height: Size, value: T) -> Grid<T> {
+  claim result.width == width and result.height == height
+  claim every square: Square {
+    if result.has(square) { identical(result.at(square), value) }
+  }
+
   Grid { width, height, rows: List.filled(height, List.filled(width, value)) }
 }
 
@@ -36,6 +41,11 @@ pub fn Grid.at(self, square: Square) -> read T {
 
 pub fn Grid.set(edit self, square: Square, take value: T) {
   require @has(square)
+  claim @width == old @width and @height == old @height
+  claim identical(@at(square), value)
+  claim every other: Square {
+    if @has(other) and other != square { identical(@at(other), (old self).at(other)) }
+  }
 
   @rows[square.y][square.x] = value
 }

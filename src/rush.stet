@@ -26,6 +26,23 @@ pub type Rush {
   // For a square that a door covers, the turn on which that's shut again.
   shut_on: Grid<Int>,
 }
+  // Everyone stands on the floor, and no two cooks share a square.
+  claim every cook in @cooks { @room.is_floor(cook.square) }
+  claim every i in 0..@cooks.size {
+    every j in 0..i {
+      if @cooks[i].is_present() and @cooks[j].is_present() { @cooks[i].square != @cooks[j].square }
+    }
+  }
+
+  claim every cook in @cooks {
+    if cook.is_working() { is_at_next_station(@room, cook) }
+  }
+  claim @shut_on.width == @room.tiles.width and @shut_on.height == @room.tiles.height
+
+  // Each cook has had every finished turn counted exactly once, and the current one at most once.
+  claim every cook in @cooks {
+    if cook.is_present() { @turn <= cook.tally.turns() <= @turn + 1 }
+  }
 
 pub fn Rush.new(room: Layout, work: Jobs) -> Rush {
   readiness.check(room, work)
@@ -119,8 +136,51 @@ pub fn Rush.outcome(self, cook: Cook, move: Move) -> Outcome {
   }
 }
 
+spec fn has_advanced(before: Cook, after: Cook) -> Bool {
+  after.done != before.done or after.worked != before.worked
+}
+
+spec fn is_at_next_station(room: Layout, cook: Cook) -> Bool {
+  cook.done < cook.tasks.size and any station: Square {
+    room.is_station(station, cook.tasks[cook.done].stage.station)
+      and cook.square.is_beside(room.front_of(station))
+  }
+}
+
+// A dish advances only at the next station on the cook's list, by one turn of work, and goes on to
+// the one after only when it has had all of its turns there.
+spec fn keeps_to_recipe(room: Layout, before: Cook, after: Cook) -> Bool {
+  if after.number != before.number or after.tasks != before.tasks { return false }
+  if not has_advanced(before, after) { return true }
+  if not is_at_next_station(room, before) or after.square != before.square { return false }
+
+  if before.worked + 1 == before.tasks[before.done].stage.turns {
+    after.done == before.done + 1 and after.worked == 0
+  } else {
+    after.done == before.done and after.worked == before.worked + 1
+  }
+}
+
+spec fn moves_legally(state: Rush, before: Cook, after: Cook) -> Bool {
+  after.square == before.square
+    or (after.square.is_beside(before.square) and not state.has_open_door(after.square))
+}
+
+// A step is counted just when the cook moved, and work just when the dish advanced. Rush's claim on
+// the turns leaves the waits to be exactly the rest.
+spec fn is_counted_exactly(before: Cook, after: Cook) -> Bool {
+  after.tally.steps == before.tally.steps + (if after.square != before.square { 1 } else { 0 })
+    and after.tally.work == before.tally.work + (if has_advanced(before, after) { 1 } else { 0 })
+    and after.tally.waits >= before.tally.waits
+}
+
 // Plays the next cook's move. One that isn't possible costs them a turn of waiting.
 pub fn Rush.play(edit self, move: Move) {
+  claim @room == old @room and @cooks.size == old @cooks.size
+  claim every at, cook in @cooks { keeps_to_recipe(@room, (old @cooks)[at], cook) }
+  claim every at, cook in @cooks { moves_legally(old self, (old @cooks)[at], cook) }
+  claim every at, cook in @cooks { is_counted_exactly((old @cooks)[at], cook) }
+
   mover = @mover() else panic("nobody moves once the rush is over")
   match @outcome(@cooks[mover], move) {
     :step(target) => walk(edit @cooks[mover], target, edit @wear)
