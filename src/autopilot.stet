@@ -48,6 +48,8 @@ pub fn choose(state: Rush, cook: Cook) -> Move {
 
 // Moves every cook who has yet to move in this turn.
 pub fn finish_turn(edit state: Rush) {
+  claim rush.have_same_jobs(state, old state)
+
   turn = state.turn
   while state.turn == turn and state.mover() is some(mover) {
     state.play(choose(state, state.cooks[mover]))

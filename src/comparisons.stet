@@ -5,6 +5,7 @@ import ./layout { Layout }
 import ./rush { Rush }
 
 pub type Comparison { pub readonly before: Rush, pub readonly after: Rush }
+  claim rush.have_same_jobs(@before, @after)
 
 pub fn Comparison.new(baseline: Layout, room: Layout, work: Jobs) -> Comparison {
   Comparison { before: Rush.new(baseline, work), after: Rush.new(room, work) }

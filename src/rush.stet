@@ -45,6 +45,19 @@ pub type Rush {
   }
 
 pub fn Rush.new(room: Layout, work: Jobs) -> Rush {
+  claim if succeeds {
+    result.room == room and result.cooks.size == work.cooks().size
+  }
+
+  claim if succeeds {
+    every at, cook in result.cooks {
+      cook.number == work.cooks()[at]
+        and cook.tasks[..] == work.tasks_for(cook.number)
+        and cook.done == 0
+        and cook.tally == Tally {}
+    }
+  }
+
   readiness.check(room, work)
   var crew = List<Cook>()
   for number in work.cooks() {
@@ -133,6 +146,13 @@ pub fn Rush.outcome(self, cook: Cook, move: Move) -> Outcome {
     :step(direction) => @step_outcome(cook, direction)
     :work => @work_outcome(cook)
     :wait => :wait(:by_choice)
+  }
+}
+
+// The same cooks have the same tasks, in the same order.
+pub spec fn have_same_jobs(first: Rush, second: Rush) -> Bool {
+  first.cooks.size == second.cooks.size and every at, cook in first.cooks {
+    cook.number == second.cooks[at].number and cook.tasks == second.cooks[at].tasks
   }
 }
 
