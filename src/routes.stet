@@ -73,7 +73,6 @@ pub fn distances(is_open: Grid<Bool>, goals: [Square]) -> Grid<Size?> {
   var steps = grid.filled<Size?>(is_open.width, is_open.height, none)
   var frontier = goals.filter(goal => is_open.has(goal) and is_open.at(goal))
   for at, goal in frontier {
-    invariant steps.width == is_open.width and steps.height == is_open.height
     invariant every square: Square {
       distance(steps, square) == if frontier[..at].has(square) { 0 } else { -1 }
     }
@@ -83,7 +82,6 @@ pub fn distances(is_open: Grid<Bool>, goals: [Square]) -> Grid<Size?> {
 
   var reached: Size = 0
   while not frontier.is_empty() {
-    invariant steps.width == is_open.width and steps.height == is_open.height
     invariant leads_to_goals(is_open, goals, steps)
     invariant every square: Square { distance(steps, square) <= reached }
     invariant every square: Square { frontier.has(square) == (distance(steps, square) == reached) }
