@@ -16,3 +16,22 @@
 5. A comparison gives both layouts identical orders.
 6. A replay always ends with every dish served. Cooks never jam for good.
 7. What I entered is there when I come back, and a file that can't be read is never overwritten.
+
+## Other rules
+- A cook takes their own orders one at a time, from the top, and leaves the kitchen after the last.
+  A cook with no orders doesn't come in.
+- A cook who has begun a task stays until it's done. A task takes from 1 to 999 turns.
+- A cook on whose square a door opens can step off it, but can't squeeze anyone onto it.
+- Between equally short routes, a colleague prefers a free square, and then north, east, south, west.
+- Stations that share a name stand in for each other, and a colleague goes to the nearest free one.
+- Walking into a wall or a counter costs the owner no turn. Walking into a cook or an open door, or
+  working in the wrong place, costs a wait. Walking into her next station works there, unless it's
+  an oven.
+- The first layout that's walked or rearranged, while it can cook the orders, becomes the baseline.
+  If the baseline can't cook later orders, there's no comparison until she chooses a new one.
+- Any edit restarts the walk. Walks and the undo history aren't saved, but both layouts are.
+- A typed station name takes the spelling that the plan already has, whatever its case. In a file
+  that's written by hand, names have to match exactly.
+- An oven that's moved turns its door if that side is blocked.
+- If something else changes the file during a run, it isn't overwritten. A plan that can't be saved
+  is printed at the end, and the exit code is 1.

@@ -1,3 +1,57 @@
 # Walk the Dinner Rush
 
-A full-screen terminal program that tests a kitchen's layout against a stack of orders.
+Test a kitchen's layout before you buy the counters. Walk one cook through a stack of orders while
+colleagues and open oven doors get in the way. Then move a station, and see exactly how many steps
+and waits that saves on the same orders.
+
+    stet build             # writes tmp/main
+    tmp/main               # a sample cafe, kept in sample-cafe.json once you change it
+    tmp/main mine.json     # your own kitchen, which starts as an empty room
+
+It suits a terminal of 80 by 24 or more. Edits are saved as you make them. The keys 1 to 5 choose a
+screen, and q quits.
+
+| Screen | Keys |
+|-|-|
+| 1 Walk | Arrows or h, j, k, l walk cook (1). Space works from a ◆, and . waits. a makes the move that a colleague would, Backspace takes a turn back, and r restarts. |
+| 2 Layout | Enter picks a thing up and puts it down. s adds a station, d gives it an oven door, c adds a cook, Space a counter, and x clears. [ ] - + move the walls. |
+| 3 Recipes | a adds one, such as `Toast: Fridge, Grill*3, Pass`, where the grill takes three turns. Enter edits, and x removes. |
+| 4 Orders | a adds one, Left and Right choose its dish, c its cook, and [ ] its place. x removes it. |
+| 5 Compare | r replays both layouts side by side. b makes the current one the baseline, and s swaps the two. |
+
+On screens 2 to 5, u undoes an edit. Page Up and Page Down scroll a crew of more than four.
+
+To try it, open the sample, press 2, and carry the fridge from the right wall to the counter three
+squares left of Prep. Then press 5:
+
+    Now: 186 fewer steps and 5 fewer waits. Done on turn 141, against 201 before.
+
+## How a rush goes
+- In each turn, every cook takes a step, works or waits. They move in order of their numbers.
+- A cook works from beside a station, and a station serves one cook at a time.
+- An oven's door covers the square in front of it, and the cook stands beside that square. It's open
+  during the work and for two turns after.
+- **The higher number yields,** unless they're in the middle of a task. So a colleague takes the
+  shortest route that avoids open doors, cooks at work and lower numbers. If there's none, they walk
+  up to what's in the way and queue.
+- After a turn of waiting, a cook can squeeze past one who yields. They trade places, for a step each.
+- In a comparison, cook 1 is walked like a colleague, so only the layouts differ.
+
+## What's proved, and what's only tested
+Proved, for any moves in any kitchen:
+- A dish advances only at the next station on its cook's list, one turn of work at a time.
+- Cooks move one square at a time, stay on the floor, never share a square, and never step onto an
+  open door.
+- Each turn of each cook is counted once: as a step if they moved, as work if their dish advanced,
+  and otherwise as a wait.
+- Given the open squares, the route finder offers only steps along a shortest route, and misses no
+  goal that can be reached.
+- Both sides of a comparison have the same cooks, with the same lists of tasks.
+
+Only tested: turning recipes and orders into those lists; which squares count as floor, and as beside
+a station; when doors open and shut; who yields, and which squares a colleague takes to be open; that
+every replay ends; the worn paths, the totals and the rest of the screens; and editing and saving.
+Indexes and arithmetic are checked as the program runs.
+
+A cafe's comparison is immediate. One with 12 cooks and 500 orders on 40 by 30 squares takes about
+ten seconds, and the keys keep working meanwhile.
