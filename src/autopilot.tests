@@ -43,6 +43,25 @@ test "a dead end that's packed with cooks clears" {
   expect finished(["F4213X"], [dish, dish, dish, dish]).cooks.all(cook => cook.tally.work == 3)
 }
 
+// Cook 1's first move, when every cook wants the fridge.
+fn first_move(rows: [Str]) -> Move {
+  room = sketch(rows)
+  state = Rush.new(room, one_each(["Fridge", "Fridge", "Fridge"][..room.cooks().size]))
+  choose(state, state.cooks[0])
+}
+
+test "equally short steps are tried north, east, south and west" {
+  expect first_move(["##F##", "##.##", "F.1.F", "##.##", "##F##"]) == :step(:north)
+  expect first_move(["##.##", "F.1.F", "##.##", "##F##"]) == :step(:east)
+  expect first_move(["##.##", "F.1.#", "##.##", "##F##"]) == :step(:south)
+}
+
+test "a free square comes before that order, which still holds if every one is taken" {
+  expect first_move(["..F", "2..", "1.3"]) == :step(:east)
+  expect first_move(["..F", "2..", "13."]) == :step(:north)
+  expect first_move([".31", "..2", "F.."]) == :step(:south)
+}
+
 // A cramped kitchen with four cooks, shuffled until it can cook its orders.
 fn random_rush(seed: u32) -> Rush {
   var rng = random.new(seed)

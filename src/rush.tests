@@ -81,3 +81,16 @@ test "nobody is squeezed past twice in one turn" {
 test "a cook who has finished is out of the way" {
   expect after(["21F"], ["Fridge", "Fridge"], "w> w").is_over()
 }
+
+test "where two ovens open onto one square, it's clear only once both doors are shut" {
+  // Cook 1's door is open until turn 7. Cook 2 begins later, and theirs would shut on turn 4.
+  var room = sketch(["#v#", "1.2", "#G#"])
+  room.turn_door(Square { x: 1, y: 2 })
+  var state = Rush.new(room, one_each(["Oven*5", "Grill, Grill"]))
+  for symbol in "w-ww".bytes { state.play(move_for(symbol)) }
+  expect state.cooks[1].done == 1
+  while state.turn < 9 {
+    expect state.has_open_door(Square { x: 1, y: 1 }) == (state.turn < 7)
+    state.play(:wait)
+  }
+}

@@ -116,6 +116,11 @@ test "the layouts can be swapped, or the new one kept as the baseline" {
   expect after("{move_fridge}5b").screen.contains("All 2 2 0")
 }
 
+test "after an undo, the comparison is of the layout and the orders that came back" {
+  expect after("{move_fridge}5u").screen.contains("All 8 8 0")
+  expect after("{move_fridge}4a5u").screen == after("{move_fridge}5").screen
+}
+
 test "a baseline that can't cook the orders isn't given easier ones" {
   screen = after("{move_fridge}lsWok\r3\r, Wok\r5").screen
   expect screen.contains("The baseline can't cook these orders. There's no station named Wok.")
