@@ -1,0 +1,309 @@
+// The rush once more, slowly, from the words of README.md and NOTES.md, and tests that the program
+// agrees with it. It reads a sketch's symbols itself, and must call none of the program's rules.
+import random
+import ./comparisons { Comparison }
+import ./cooks { Tally }
+import ./grid { Direction, Square }
+import ./jobs { Jobs, Order, Recipe, Stage }
+import ./rush { Move, Rush, Wear }
+import ./sample { sketch }
+import ./walks { Walk }
+
+const compass: List<Direction> = [:north, :east, :south, :west]
+
+fn neighbor(square: Square, direction: Direction) -> Square {
+  match direction {
+    :north => Square { ..square, y: square.y - 1 }
+    :east => Square { ..square, x: square.x + 1 }
+    :south => Square { ..square, y: square.y + 1 }
+    :west => Square { ..square, x: square.x - 1 }
+  }
+}
+
+data PlainStation { name: Text, front: Square, is_oven: Bool, last_used: Int? = none }
+
+fn PlainStation.was_used_since(self, turn: Int) -> Bool {
+  @last_used is some(last) and last >= turn
+}
+
+fn PlainStation.is_worked_from(self, square: Square) -> Bool {
+  compass.any(direction => neighbor(@front, direction) == square)
+}
+
+data PlainCook {
+  number: Int,
+  square: Square,
+  stages_left: List<Stage>,
+  // The position of the station at which they're in the middle of a task.
+  station: Size? = none,
+  worked: Int = 0,
+  tally: Tally = Tally {},
+  has_just_waited: Bool = false,
+  has_moved: Bool = false,
+}
+
+data PlainRush {
+  floor: List<Square> = [],
+  stations: List<PlainStation> = [],
+  cooks: List<PlainCook> = [],
+  turn: Int = 0,
+  stepped_on: List<Square> = [],
+  waited_on: List<Square> = [],
+}
+
+fn plain_station(symbol: u8, square: Square) -> PlainStation? {
+  if "^>v<".find(symbol) is some(side) {
+    return PlainStation { name: "Oven", front: neighbor(square, compass[side]), is_oven: true }
+  }
+
+  PlainStation { name: ["Fridge", "Prep"][try "FP".find(symbol)], front: square, is_oven: false }
+}
+
+// It's none if this kitchen can't cook the orders.
+fn plain_start(rows: [Str], work: Jobs) -> PlainRush? {
+  var plain = PlainRush {}, starts = Map<Int, Square>()
+  for y, row in rows {
+    for x, symbol in row.bytes {
+      square = Square { x, y }
+      if symbol == '.' or symbol.is_digit() { plain.floor.push(square) }
+      if symbol.is_digit() { starts[Int(symbol - '0')] = square }
+      if plain_station(symbol, square) is some(station) { plain.stations.push(station) }
+    }
+  }
+
+  for number in 1..=9 {
+    stages_left = work.orders
+      .filter(order => order.cook == number)
+      .flat_map(order => work.recipes.filter(recipe => recipe.name == order.dish))
+      .flat_map(recipe => recipe.stages)
+    if stages_left.is_empty() { continue }
+
+    square = try starts.get(number)
+    for stage in stages_left {
+      _ = try route_length(plain.floor, plain.named(stage.station), square)
+    }
+
+    plain.cooks.push(PlainCook { number, square, stages_left })
+  }
+
+  if plain.stations.any(each => each.is_oven and not plain.floor.has(each.front)) { return none }
+  plain
+}
+
+fn route_length(open: [Square], stations: [PlainStation], from: Square) -> Int? {
+  var reached = open.filter(square => square == from)
+  for length in 0..open.size {
+    if stations.any(station => reached.any(square => station.is_worked_from(square))) {
+      return length
+    }
+
+    reached = open.filter(square => compass.any(way => reached.has(neighbor(square, way))))
+  }
+
+  none
+}
+
+fn PlainRush.named(self, name: Str) -> List<PlainStation> {
+  @stations.filter(station => station.name == name)
+}
+
+fn PlainRush.has_open_door(self, square: Square) -> Bool {
+  @stations.any(each => each.is_oven and each.front == square and each.was_used_since(@turn - 2))
+}
+
+// The positions of the stations that this cook needs next, and that nobody is using.
+fn PlainRush.free_stations(self, cook: PlainCook) -> List<Size> {
+  var free = List<Size>()
+  for at, station in @stations {
+    is_taken = station.was_used_since(@turn) or @cooks.any(other => other.station == at)
+    if station.name == cook.stages_left[0].station and not is_taken { free.push(at) }
+  }
+
+  free
+}
+
+fn PlainRush.occupant(self, square: Square) -> Size? {
+  @cooks.find_where(cook => cook.square == square and not cook.stages_left.is_empty())
+}
+
+fn PlainRush.is_open_to(self, cook: PlainCook, square: Square) -> Bool {
+  if square == cook.square { return true }
+  if not @floor.has(square) or @has_open_door(square) { return false }
+  other = @occupant(square) else return true
+  @cooks[other].number > cook.number and @cooks[other].station is none
+}
+
+fn PlainRush.colleagues_move(self, cook: PlainCook) -> Move {
+  var open = @floor.filter(square => @is_open_to(cook, square))
+  var stations = @free_stations(cook).map(at => @stations[at])
+  if route_length(open, stations, cook.square) is none {
+    (open, stations) = (@floor, @named(cook.stages_left[0].station))
+  }
+
+  length = route_length(open, stations, cook.square) else panic("every station can be reached")
+  if length == 0 { return :work }
+  ways =
+    compass.filter(way => route_length(open, stations, neighbor(cook.square, way)) == length - 1)
+  :step(ways.first_where(way => @is_clear(neighbor(cook.square, way))) else ways[0])
+}
+
+fn PlainRush.is_clear(self, square: Square) -> Bool {
+  @occupant(square) is none and not @has_open_door(square)
+}
+
+fn PlainRush.put(edit self, at: Size, square: Square) {
+  @cooks[at] = PlainCook { ..@cooks[at], square, has_just_waited: false, has_moved: true }
+  @cooks[at].tally.steps += 1
+  @stepped_on.push(square)
+}
+
+fn PlainRush.try_step(edit self, at: Size, direction: Direction) -> Bool {
+  cook = copy @cooks[at]
+  target = neighbor(cook.square, direction)
+  if not @is_open_to(cook, target) { return false }
+  if @occupant(target) is some(other) {
+    if not cook.has_just_waited or @cooks[other].has_moved or @has_open_door(cook.square) {
+      return false
+    }
+
+    @put(other, cook.square)
+  }
+
+  @put(at, target)
+  true
+}
+
+fn PlainRush.try_work(edit self, at: Size) -> Bool {
+  nearby =
+    @free_stations(@cooks[at]).filter(each => @stations[each].is_worked_from(@cooks[at].square))
+  edit cook = @cooks[at]
+  station = cook.station else nearby.first() else return false
+  @stations[station].last_used = @turn
+  cook.station = station
+  cook.worked += 1
+  cook.tally.work += 1
+  if cook.worked == cook.stages_left[0].turns {
+    _ = cook.stages_left.remove(0)
+    cook.worked = 0
+    cook.station = none
+  }
+
+  true
+}
+
+// With no move from the owner, cook 1 is walked like a colleague.
+fn PlainRush.play_turn(edit self, owners_move: Move?) {
+  for at in 0..@cooks.size {
+    cook = copy @cooks[at]
+    if cook.has_moved or cook.stages_left.is_empty() { continue }
+
+    var move = Move.work
+    if cook.station is none {
+      move = if cook.number == 1 and owners_move is some(hers) {
+        hers
+      } else {
+        @colleagues_move(cook)
+      }
+    }
+
+    is_made = match move {
+      :step(direction) => @try_step(at, direction)
+      :work => @try_work(at)
+      :wait => false
+    }
+
+    @cooks[at].has_just_waited = not is_made
+    if not is_made {
+      @cooks[at].tally.waits += 1
+      @waited_on.push(cook.square)
+    }
+  }
+
+  for edit cook in @cooks { cook.has_moved = false }
+  @turn += 1
+}
+
+fn PlainRush.is_over(self) -> Bool { @cooks.all(cook => cook.stages_left.is_empty()) }
+
+fn expect_same(state: Rush, plain: PlainRush) {
+  expect state.turn == plain.turn and state.is_over() == plain.is_over()
+  expect state.cooks.map(
+    cook => (Int(cook.number), cook.square, cook.tasks.size - cook.done, cook.tally)
+  ) == plain.cooks.map(cook => (cook.number, cook.square, Int(cook.stages_left.size), cook.tally))
+  expect state.total() == Tally {
+    steps: plain.stepped_on.size,
+    waits: plain.waited_on.size,
+    work: plain.cooks.sum(cook => cook.tally.work),
+  }
+
+  for square in state.wear.squares() {
+    expect state.has_open_door(square) == plain.has_open_door(square)
+    expect state.wear.at(square) == Wear {
+      steps: plain.stepped_on.count(each => each == square),
+      waits: plain.waited_on.count(each => each == square),
+    }
+  }
+}
+
+// Some of the six cooks get several orders, and some get none, who may include the owner.
+fn random_jobs(edit rng: random.Rng) -> Jobs {
+  recipes = List.filled_by(3, at => {
+    stages = List.filled_by(1 + rng.below(3), _ => {
+      Stage { station: ["Fridge", "Prep", "Oven", "Oven"][rng.below(4)], turns: 1 + rng.below(6) }
+    })
+
+    Recipe { name: "Dish {at}", stages }
+  })
+
+  orders = List.filled_by(1 + rng.below(9), _ => {
+    Order { dish: "Dish {rng.below(3)}", cook: 1 + rng.below(6) }
+  })
+
+  Jobs { recipes, orders }
+}
+
+// Shuffles a kitchen until it can cook the orders, and checks that the program refuses just those
+// that can't. Its rows are the lines of the text.
+fn random_kitchen(edit rng: random.Rng, work: Jobs) -> Text {
+  width = [2, 3, 4, 6, 8, 12][rng.below(6)]
+  counters = "#".repeat(rng.below(8))
+  loop {
+    ovens = List.filled_by(3, _ => "^>v<"[rng.below(4)]).utf8_lossy()
+    var symbols = copy "123456FPP{ovens}{counters}".pad_end(24, '.').bytes
+    rng.shuffle(edit symbols)
+    text = symbols.chunks(width).map(row => row.utf8_lossy()).join("\n")
+    if plain_start(text.lines(), work) is not none { return text }
+    expect Rush.new(sketch(text.lines()), work) fails _
+  }
+}
+
+const moves: List<Move> = [:step(:north), :step(:east), :step(:south), :step(:west), :work, :wait]
+
+test "a walk goes by the written rules, and ends however the owner began it" (seed: u32) {
+  var rng = random.new(seed)
+  work = random_jobs(edit rng)
+  kitchen = random_kitchen(edit rng, work)
+  var walk = Walk.new(sketch(kitchen.lines()), work)
+  var plain = plain_start(kitchen.lines(), work) else panic("it can cook the orders")
+  while not plain.is_over() {
+    whim = if plain.turn < 30 { moves.get(rng.below(9)) } else { none }
+    walk.play(whim else walk.suggestion())
+    plain.play_turn(whim)
+    expect_same(walk.state, plain)
+    expect plain.turn < 1000
+  }
+}
+
+test "a comparison ends with the counts that the written rules give each layout" (seed: u32) {
+  var rng = random.new(seed)
+  work = random_jobs(edit rng)
+  kitchens = List.filled_by(2, _ => random_kitchen(edit rng, work))
+  var comparison = Comparison.new(sketch(kitchens[0].lines()), sketch(kitchens[1].lines()), work)
+  comparison.advance(1000)
+  expect comparison.is_over()
+  for side, state in [comparison.before, comparison.after] {
+    var plain = plain_start(kitchens[side].lines(), work) else panic("it can cook the orders")
+    for _ in 0..state.turn { plain.play_turn(none) }
+    expect_same(state, plain)
+  }
+}
