@@ -78,16 +78,58 @@ pub fn Jobs.remove_recipe(edit self, at: Size) {
   @orders.retain(order => order.dish != removed.name)
 }
 
+// The stages of the recipe that has this name.
+spec fn stages_of(recipes: [Recipe], dish: Str) -> [Stage] {
+  at = recipes.find_where(recipe => recipe.name == dish) else return []
+  recipes[at].stages
+}
+
+// The stages that these tasks give to one order, in the order in which they'd be worked.
+spec fn stages_for(tasks: [Task], position: Int) -> [Stage] {
+  tasks.filter(task => task.order == position).map(task => task.stage)
+}
+
+// These are tasks of the cook's own orders, one order at a time from the top of the stack. Each of
+// those orders has every stage of its recipe once, in recipe order.
+pub spec fn are_tasks_of(work: Jobs, cook: Int, tasks: [Task]) -> Bool {
+  opaque
+
+  every task in tasks {
+    task.order < work.orders.size
+      and work.orders[task.order].cook == cook
+      and work.orders[task.order].dish == task.dish
+  }
+    and every i in 1..tasks.size { tasks[i - 1].order <= tasks[i].order }
+    and every position, order in work.orders {
+      if order.cook == cook {
+        stages_for(tasks, position) == stages_of(work.recipes, order.dish)
+      }
+    }
+}
+
 // All that one cook has to do: their orders from the top of the stack, each in recipe order.
 pub fn Jobs.tasks_for(self, cook: CookNumber) -> List<Task> {
+  claim are_tasks_of(self, cook, result)
+
   var tasks = List<Task>()
   for position, order in @orders {
+    invariant every task in tasks {
+      task.order < position
+        and @orders[task.order].cook == cook
+        and @orders[task.order].dish == task.dish
+    }
+
+    invariant every i in 1..tasks.size { tasks[i - 1].order <= tasks[i].order }
+    invariant every at in 0..position {
+      if @orders[at].cook == cook {
+        stages_for(tasks, at) == stages_of(@recipes, @orders[at].dish)
+      }
+    }
+
     if order.cook != cook { continue }
     recipe =
       @recipes.first_where(each => each.name == order.dish) else panic("every order has a recipe")
-    for stage in recipe.stages {
-      tasks.push(Task { order: position, dish: order.dish, stage })
-    }
+    tasks.append(recipe.stages.map(stage => Task { order: position, dish: order.dish, stage }))
   }
 
   tasks
@@ -95,5 +137,14 @@ pub fn Jobs.tasks_for(self, cook: CookNumber) -> List<Task> {
 
 // The cooks who have orders, lowest number first.
 pub fn Jobs.cooks(self) -> List<CookNumber> {
+  claim every order in @orders { result.has(order.cook) }
+  claim every number in result {
+    any order in @orders { order.cook == number }
+  }
+
+  claim every i in 0..result.size {
+    every j in 0..i { result[j] < result[i] }
+  }
+
   Set.of(@orders.map(order => order.cook)).keys().sorted()
 }
