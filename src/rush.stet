@@ -1,13 +1,11 @@
 // The rules of the rush. The owner and the autopilot only propose moves, and `Rush.play` decides
 // what comes of each, so the same rules bind every cook.
+import ./bookings { Booking, Bookings }
 import ./cooks { Cook, Holdup, Tally }
 import ./grid { Direction, Grid, Square }
 import ./jobs { Jobs }
 import ./layout { Layout }
 import ./readiness
-
-// How many turns an oven's door stays open after the work there ends.
-const door_linger = 2
 
 pub type Move = step(Direction) | work | wait
 
@@ -19,12 +17,9 @@ pub type Rush {
   // Those who have orders, lowest number first.
   pub readonly cooks: List<Cook>,
   // How many whole turns have been played.
-  pub readonly turn: Int = 0,
+  pub readonly turn: Size = 0,
   pub readonly wear: Grid<Wear>,
-  // For a station's square, the turn on which it's free again.
-  free_on: Grid<Int>,
-  // For a square that a door covers, the turn on which that's shut again.
-  shut_on: Grid<Int>,
+  pub readonly bookings: Bookings,
 }
   // Everyone stands on the floor, and no two cooks share a square.
   claim every cook in @cooks { @room.is_floor(cook.square) }
@@ -37,7 +32,12 @@ pub type Rush {
   claim every cook in @cooks {
     if cook.is_working() { is_at_next_station(@room, cook) }
   }
-  claim @shut_on.width == @room.tiles.width and @shut_on.height == @room.tiles.height
+
+  claim every cook in @cooks {
+    if cook.is_working() {
+      any booking in @bookings.all { is_booking_for(@room, cook, booking) }
+    }
+  }
 
   // Each cook has had every finished turn counted exactly once, and the current one at most once.
   claim every cook in @cooks {
@@ -70,8 +70,7 @@ pub fn Rush.new(room: Layout, work: Jobs) -> Rush {
     room,
     cooks: crew,
     wear: grid.filled(width, height, Wear {}),
-    free_on: grid.filled(width, height, 0),
-    shut_on: grid.filled(width, height, 0),
+    bookings: Bookings.new(width, height),
   }
 }
 
@@ -94,9 +93,9 @@ pub fn Rush.total(self) -> Tally {
   }
 }
 
-pub fn Rush.has_open_door(self, square: Square) -> Bool { @turn < @shut_on.at(square) }
+pub fn Rush.has_open_door(self, square: Square) -> Bool { @bookings.has_open_door(square, @turn) }
 
-pub fn Rush.is_free(self, station: Square) -> Bool { @turn >= @free_on.at(station) }
+pub fn Rush.is_free(self, station: Square) -> Bool { @bookings.is_free(station, @turn) }
 
 // The position in `cooks` of whoever stands there.
 pub fn Rush.occupant(self, square: Square) -> Size? {
@@ -181,9 +180,24 @@ spec fn keeps_to_recipe(room: Layout, before: Cook, after: Cook) -> Bool {
   }
 }
 
+// The booking is of a station at which this cook can do their current task, for just its turns.
+spec fn is_booking_for(room: Layout, cook: Cook, booking: Booking) -> Bool {
+  cook.done < cook.tasks.size
+    and booking.cook == cook.number
+    and room.is_station(booking.station, cook.tasks[cook.done].stage.station)
+    and cook.square.is_beside(room.front_of(booking.station))
+    and booking.door == room.door_of(booking.station)
+    and booking.start == cook.tally.turns() - cook.worked
+    and booking.end == booking.start + cook.tasks[cook.done].stage.turns
+}
+
+pub spec fn is_under_door(state: Rush, square: Square) -> Bool {
+  any each in state.bookings.all { each.door == square and state.turn < each.end + 2 }
+}
+
 spec fn moves_legally(state: Rush, before: Cook, after: Cook) -> Bool {
   after.square == before.square
-    or (after.square.is_beside(before.square) and not state.has_open_door(after.square))
+    or (after.square.is_beside(before.square) and not is_under_door(state, after.square))
 }
 
 // A step is counted just when the cook moved, and work just when the dish advanced. Rush's claim on
@@ -201,6 +215,20 @@ pub fn Rush.play(edit self, move: Move) {
   claim every at, cook in @cooks { moves_legally(old self, (old @cooks)[at], cook) }
   claim every at, cook in @cooks { is_counted_exactly((old @cooks)[at], cook) }
 
+  // All work is done under a booking, and a booking is made only for a task that's begun.
+  claim every at, cook in old @cooks {
+    if has_advanced(cook, @cooks[at]) {
+      any booking in @bookings.all { is_booking_for(@room, cook, booking) }
+    }
+  }
+
+  claim @bookings.all == old @bookings.all
+    or (@bookings.all.last() is some(booking)
+      and @bookings.all == old @bookings.all + [booking]
+      and any at, cook in old @cooks {
+        cook.worked == 0 and has_advanced(cook, @cooks[at]) and is_booking_for(@room, cook, booking)
+      })
+
   mover = @mover() else panic("nobody moves once the rush is over")
   match @outcome(@cooks[mover], move) {
     :step(target) => walk(edit @cooks[mover], target, edit @wear)
@@ -210,13 +238,9 @@ pub fn Rush.play(edit self, move: Move) {
       walk(edit @cooks[other], here, edit @wear)
     }
     :start_work(station) => {
+      cook = @cooks[mover].number
       end = @turn + @cooks[mover].task().stage.turns
-      @free_on.set(station, end)
-      if @room.door_of(station) is some(door) {
-        // Two ovens may open onto the same square.
-        @shut_on.set(door, max(@shut_on.at(door), end + door_linger))
-      }
-
+      @bookings.add(Booking { cook, station, door: @room.door_of(station), start: @turn, end })
       @cooks[mover].work()
     }
     :keep_working => @cooks[mover].work()
