@@ -52,6 +52,8 @@ pub fn Grid.set(edit self, square: Square, take value: T) {
 
 // Every square, in reading order.
 pub fn Grid.squares(self) -> List<Square> {
+  claim every square: Square { result.has(square) == @has(square) }
+
   var squares = List<Square>()
   for y in 0..@height {
     for x in 0..@width { squares.push(Square { x, y }) }

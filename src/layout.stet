@@ -34,6 +34,8 @@ pub fn Layout.front_of(self, station: Square) -> Square { @door_of(station) else
 
 // Where the stations with this name stand, in reading order.
 pub fn Layout.stations_named(self, name: Str) -> List<Square> {
+  claim every square: Square { result.has(square) == @is_station(square, name) }
+
   @tiles.squares().filter(square => @is_station(square, name))
 }
 

@@ -44,6 +44,15 @@ pub type Rush {
     if cook.is_present() { @turn <= cook.tally.turns() <= @turn + 1 }
   }
 
+  // Until every dish is served, it's always somebody's move.
+  claim if any cook in @cooks { cook.is_present() } {
+    any cook in @cooks { has_yet_to_move(cook, @turn) }
+  }
+
+  claim every i in 0..@cooks.size {
+    every j in 0..i { @cooks[j].number < @cooks[i].number }
+  }
+
 pub fn Rush.new(room: Layout, work: Jobs) -> Rush {
   claim if succeeds {
     result.room == room and result.cooks.size == work.cooks().size
@@ -76,7 +85,20 @@ pub fn Rush.new(room: Layout, work: Jobs) -> Rush {
 
 // The position in `cooks` of whoever moves next, or none once every dish is served.
 pub fn Rush.mover(self) -> Size? {
-  @cooks.find_where(cook => cook.is_present() and cook.tally.turns() == @turn)
+  claim (result is none) == @is_over()
+
+  // Cooks move in order of their numbers, so the lower number gets a square that two of them want.
+  claim if result is some(mover) {
+    mover < @cooks.size and has_yet_to_move(@cooks[mover], @turn) and every cook in @cooks {
+      if has_yet_to_move(cook, @turn) { @cooks[mover].number <= cook.number }
+    }
+  }
+
+  first_to_move(@cooks, @turn)
+}
+
+fn first_to_move(crew: [Cook], turn: Int) -> Size? {
+  crew.find_where(cook => cook.is_present() and cook.tally.turns() == turn)
 }
 
 pub fn Rush.is_over(self) -> Bool { @cooks.all(cook => not cook.is_present()) }
@@ -127,8 +149,19 @@ fn Rush.step_outcome(self, cook: Cook, direction: Direction) -> Outcome {
 }
 
 fn Rush.work_outcome(self, cook: Cook) -> Outcome {
+  claim if result is :start_work(station) {
+    serves(@room, station, cook, cook.square) and not is_in_use(self, station)
+  } else {
+    result is :wait(_) and not can_work_from(self, cook, cook.square)
+  }
+
   var holdup = Holdup.wrong_station
-  for station in @room.stations_named(cook.task().stage.station) {
+  stations = @room.stations_named(cook.task().stage.station)
+  for at, station in stations {
+    invariant every each in stations[..at] {
+      if serves(@room, each, cook, cook.square) { is_in_use(self, each) }
+    }
+
     if not cook.square.is_beside(@room.front_of(station)) { continue }
     if @is_free(station) { return :start_work(station) }
     holdup = :station_in_use
@@ -208,12 +241,84 @@ spec fn is_counted_exactly(before: Cook, after: Cook) -> Bool {
     and after.tally.waits >= before.tally.waits
 }
 
+spec fn has_yet_to_move(cook: Cook, turn: Int) -> Bool {
+  cook.done < cook.tasks.size and cook.tally.steps + cook.tally.waits + cook.tally.work == turn
+}
+
+pub spec fn is_in_use(state: Rush, station: Square) -> Bool {
+  any each in state.bookings.all { each.station == station and state.turn < each.end }
+}
+
+// The square is at a station that the cook needs next, and that nobody is using.
+pub spec fn can_work_from(state: Rush, cook: Cook, square: Square) -> Bool {
+  any station: Square {
+    serves(state.room, station, cook, square) and not is_in_use(state, station)
+  }
+}
+
+// The cook's next task can be done at this station, from this square.
+pub spec fn serves(room: Layout, station: Square, cook: Cook, square: Square) -> Bool {
+  cook.done < cook.tasks.size
+    and room.is_station(station, cook.tasks[cook.done].stage.station)
+    and square.is_beside(room.front_of(station))
+}
+
+spec fn can_pass(state: Rush, cook: Cook, other: Cook) -> Bool {
+  cook.number < other.number
+    and cook.holdup is not none
+    and other.worked == 0
+    and has_yet_to_move(other, state.turn)
+    and not is_under_door(state, cook.square)
+}
+
+spec fn can_step_to(state: Rush, cook: Cook, target: Square) -> Bool {
+  state.room.is_floor(target) and not is_under_door(state, target) and every other in state.cooks {
+    if other.is_present() and other.square == target { can_pass(state, cook, other) }
+  }
+}
+
+// A task that's begun goes on. Otherwise the cook makes their move just if it's legal.
+spec fn follows_move(state: Rush, move: Move, before: Cook, after: Cook) -> Bool {
+  if before.worked > 0 or (move is :work and can_work_from(state, before, before.square)) {
+    has_advanced(before, after)
+  } else if move is :step(direction)
+      and can_step_to(state, before, before.square.toward(direction)) {
+    after.square == before.square.toward(direction)
+  } else {
+    after.tally.waits == before.tally.waits + 1
+  }
+}
+
+// The cook has had one more turn, and has a holdup just if that was a wait.
+spec fn takes_one_turn(before: Cook, after: Cook) -> Bool {
+  after.tally.turns() == before.tally.turns() + 1
+    and (after.holdup is not none) == (after.tally.waits > before.tally.waits)
+}
+
 // Plays the next cook's move. One that isn't possible costs them a turn of waiting.
 pub fn Rush.play(edit self, move: Move) {
   claim @room == old @room and @cooks.size == old @cooks.size
   claim every at, cook in @cooks { keeps_to_recipe(@room, (old @cooks)[at], cook) }
   claim every at, cook in @cooks { moves_legally(old self, (old @cooks)[at], cook) }
   claim every at, cook in @cooks { is_counted_exactly((old @cooks)[at], cook) }
+
+  // A legal move never becomes a wait.
+  claim (old self).mover() is some(at)
+    and follows_move(old self, move, (old @cooks)[at], @cooks[at])
+    and takes_one_turn((old @cooks)[at], @cooks[at])
+
+  // Anyone else is left alone, unless they yield to the mover and the two trade places.
+  claim (old self).mover() is some(first) and every at, other in old @cooks {
+    if at != first and not identical(@cooks[at], other) {
+      can_pass(old self, (old @cooks)[first], other)
+        and @cooks[first].square == other.square
+        and @cooks[at].square == (old @cooks)[first].square
+        and takes_one_turn(other, @cooks[at])
+    }
+  }
+
+  claim @turn
+    == old @turn + if any cook in @cooks { has_yet_to_move(cook, old @turn) } { 0 } else { 1 }
 
   // All work is done under a booking, and a booking is made only for a task that's begun.
   claim every at, cook in old @cooks {
@@ -247,7 +352,7 @@ pub fn Rush.play(edit self, move: Move) {
     :wait(holdup) => stand(edit @cooks[mover], holdup, edit @wear)
   }
 
-  if @mover() is none { @turn += 1 }
+  if first_to_move(@cooks, @turn) is none { @turn += 1 }
 }
 
 fn walk(edit cook: Cook, target: Square, edit wear: Grid<Wear>) {
