@@ -1,5 +1,7 @@
 // The rules of the rush. The owner and the autopilot only propose moves, and `Rush.play` decides
 // what comes of each, so the same rules bind every cook.
+part rush_terms
+
 import ./bookings { Booking, Bookings }
 import ./cooks { Cook, Holdup, Tally }
 import ./grid { Direction, Grid, Square }
@@ -181,120 +183,6 @@ pub fn Rush.outcome(self, cook: Cook, move: Move) -> Outcome {
   }
 }
 
-// The same cooks have the same tasks, in the same order.
-pub spec fn have_same_jobs(first: Rush, second: Rush) -> Bool {
-  first.cooks.size == second.cooks.size and every at, cook in first.cooks {
-    cook.number == second.cooks[at].number and cook.tasks == second.cooks[at].tasks
-  }
-}
-
-spec fn has_advanced(before: Cook, after: Cook) -> Bool {
-  after.done != before.done or after.worked != before.worked
-}
-
-spec fn is_at_next_station(room: Layout, cook: Cook) -> Bool {
-  cook.done < cook.tasks.size and any station: Square {
-    room.is_station(station, cook.tasks[cook.done].stage.station)
-      and cook.square.is_beside(room.front_of(station))
-  }
-}
-
-// A dish advances only at the next station on the cook's list, by one turn of work, and goes on to
-// the one after only when it has had all of its turns there.
-spec fn keeps_to_recipe(room: Layout, before: Cook, after: Cook) -> Bool {
-  if after.number != before.number or after.tasks != before.tasks { return false }
-  if not has_advanced(before, after) { return true }
-  if not is_at_next_station(room, before) or after.square != before.square { return false }
-
-  if before.worked + 1 == before.tasks[before.done].stage.turns {
-    after.done == before.done + 1 and after.worked == 0
-  } else {
-    after.done == before.done and after.worked == before.worked + 1
-  }
-}
-
-// The booking is of a station at which this cook can do their current task, for just its turns.
-spec fn is_booking_for(room: Layout, cook: Cook, booking: Booking) -> Bool {
-  cook.done < cook.tasks.size
-    and booking.cook == cook.number
-    and room.is_station(booking.station, cook.tasks[cook.done].stage.station)
-    and cook.square.is_beside(room.front_of(booking.station))
-    and booking.door == room.door_of(booking.station)
-    and booking.start == cook.tally.turns() - cook.worked
-    and booking.end == booking.start + cook.tasks[cook.done].stage.turns
-}
-
-pub spec fn is_under_door(state: Rush, square: Square) -> Bool {
-  any each in state.bookings.all { each.door == square and state.turn < each.end + 2 }
-}
-
-spec fn moves_legally(state: Rush, before: Cook, after: Cook) -> Bool {
-  after.square == before.square
-    or (after.square.is_beside(before.square) and not is_under_door(state, after.square))
-}
-
-// A step is counted just when the cook moved, and work just when the dish advanced. Rush's claim on
-// the turns leaves the waits to be exactly the rest.
-spec fn is_counted_exactly(before: Cook, after: Cook) -> Bool {
-  after.tally.steps == before.tally.steps + (if after.square != before.square { 1 } else { 0 })
-    and after.tally.work == before.tally.work + (if has_advanced(before, after) { 1 } else { 0 })
-    and after.tally.waits >= before.tally.waits
-}
-
-spec fn has_yet_to_move(cook: Cook, turn: Int) -> Bool {
-  cook.done < cook.tasks.size and cook.tally.steps + cook.tally.waits + cook.tally.work == turn
-}
-
-pub spec fn is_in_use(state: Rush, station: Square) -> Bool {
-  any each in state.bookings.all { each.station == station and state.turn < each.end }
-}
-
-// The square is at a station that the cook needs next, and that nobody is using.
-pub spec fn can_work_from(state: Rush, cook: Cook, square: Square) -> Bool {
-  any station: Square {
-    serves(state.room, station, cook, square) and not is_in_use(state, station)
-  }
-}
-
-// The cook's next task can be done at this station, from this square.
-pub spec fn serves(room: Layout, station: Square, cook: Cook, square: Square) -> Bool {
-  cook.done < cook.tasks.size
-    and room.is_station(station, cook.tasks[cook.done].stage.station)
-    and square.is_beside(room.front_of(station))
-}
-
-spec fn can_pass(state: Rush, cook: Cook, other: Cook) -> Bool {
-  cook.number < other.number
-    and cook.holdup is not none
-    and other.worked == 0
-    and has_yet_to_move(other, state.turn)
-    and not is_under_door(state, cook.square)
-}
-
-spec fn can_step_to(state: Rush, cook: Cook, target: Square) -> Bool {
-  state.room.is_floor(target) and not is_under_door(state, target) and every other in state.cooks {
-    if other.is_present() and other.square == target { can_pass(state, cook, other) }
-  }
-}
-
-// A task that's begun goes on. Otherwise the cook makes their move just if it's legal.
-spec fn follows_move(state: Rush, move: Move, before: Cook, after: Cook) -> Bool {
-  if before.worked > 0 or (move is :work and can_work_from(state, before, before.square)) {
-    has_advanced(before, after)
-  } else if move is :step(direction)
-      and can_step_to(state, before, before.square.toward(direction)) {
-    after.square == before.square.toward(direction)
-  } else {
-    after.tally.waits == before.tally.waits + 1
-  }
-}
-
-// The cook has had one more turn, and has a holdup just if that was a wait.
-spec fn takes_one_turn(before: Cook, after: Cook) -> Bool {
-  after.tally.turns() == before.tally.turns() + 1
-    and (after.holdup is not none) == (after.tally.waits > before.tally.waits)
-}
-
 // Plays the next cook's move. One that isn't possible costs them a turn of waiting.
 pub fn Rush.play(edit self, move: Move) {
   claim @room == old @room and @cooks.size == old @cooks.size
@@ -327,12 +215,13 @@ pub fn Rush.play(edit self, move: Move) {
     }
   }
 
-  claim @bookings.all == old @bookings.all
-    or (@bookings.all.last() is some(booking)
+  claim if @bookings.all != old @bookings.all {
+    @bookings.all.last() is some(booking)
       and @bookings.all == old @bookings.all + [booking]
       and any at, cook in old @cooks {
         cook.worked == 0 and has_advanced(cook, @cooks[at]) and is_booking_for(@room, cook, booking)
-      })
+      }
+  }
 
   mover = @mover() else panic("nobody moves once the rush is over")
   match @outcome(@cooks[mover], move) {
