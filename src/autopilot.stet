@@ -4,18 +4,55 @@
 // cooks at work and open doors, and there's a fixed amount of work. While there's none going on,
 // that cook's route doesn't change, and they gain a square at least every second turn.
 import ./cooks { Cook }
-import ./grid { Direction, Grid }
-import ./routes
+import ./grid { Direction, Grid, Square }
+import ./routes { distance, leads_closer }
 import ./rush { Move, Rush }
 
+// Any of these cooks who's on the square has a higher number, and isn't in the middle of a task.
+spec fn all_yield(others: [Cook], cook: Cook, square: Square) -> Bool {
+  every other in others {
+    if other.is_present() and other.square == square {
+      other.number > cook.number and other.worked == 0
+    }
+  }
+}
+
 // A square is open to a cook unless it has an open door, or someone who won't yield to them.
+spec fn is_open_to(state: Rush, cook: Cook, square: Square) -> Bool {
+  state.room.is_floor(square)
+    and not rush.is_under_door(state, square)
+    and all_yield(state.cooks, cook, square)
+}
+
 fn open_squares(state: Rush, cook: Cook) -> Grid<Bool> {
+  claim every square: Square {
+    (result.has(square) and result.at(square))
+      == (square == cook.square or is_open_to(state, cook, square))
+  }
+
   var is_open = state.room.empty_floor()
-  for square in is_open.squares() {
+  squares = is_open.squares()
+  for at, square in squares {
+    invariant every each: Square {
+      if is_open.has(each) {
+        is_open.at(each)
+          == (state.room.is_floor(each)
+            and not (squares[..at].has(each) and rush.is_under_door(state, each)))
+      }
+    }
+
     if state.has_open_door(square) { is_open.set(square, false) }
   }
 
-  for other in state.cooks {
+  spec clear_of_doors = is_open
+  for at, other in state.cooks {
+    invariant every square: Square {
+      if is_open.has(square) {
+        is_open.at(square)
+          == (clear_of_doors.at(square) and all_yield(state.cooks[..at], cook, square))
+      }
+    }
+
     if other.is_present() and not other.yields_to(cook) { is_open.set(other.square, false) }
   }
 
@@ -23,25 +60,105 @@ fn open_squares(state: Rush, cook: Cook) -> Grid<Bool> {
   is_open
 }
 
+// The squares on which the cook could begin their next task now.
+fn free_goals(state: Rush, cook: Cook) -> List<Square> {
+  claim every square: Square {
+    result.has(square) == (state.room.is_floor(square) and rush.can_work_from(state, cook, square))
+  }
+
+  stations = state.room.stations_named(cook.task().stage.station)
+  state.room.work_squares(stations.filter(station => state.is_free(station)))
+}
+
+// The squares on which they could begin it if no station were in use.
+fn all_goals(state: Rush, cook: Cook) -> List<Square> {
+  claim every square: Square {
+    result.has(square)
+      == (state.room.is_floor(square)
+        and any station: Square { rush.serves(state.room, station, cook, square) })
+  }
+
+  state.room.work_squares(state.room.stations_named(cook.task().stage.station))
+}
+
+spec fn is_clear(state: Rush, square: Square) -> Bool {
+  state.room.is_floor(square)
+    and not rush.is_under_door(state, square)
+    and every other in state.cooks {
+      if other.is_present() { other.square != square }
+    }
+}
+
+// A colleague prefers a clear square, and then north, east, south, west. Lower is better.
+spec fn rank(state: Rush, cook: Cook, direction: Direction) -> Int {
+  place = match direction {
+    :north => 0
+    :east => 1
+    :south => 2
+    :west => 3
+  }
+
+  if is_clear(state, cook.square.toward(direction)) { place } else { place + 4 }
+}
+
+// The move is to work if the cook has arrived, and otherwise the best step along a shortest route.
+spec fn is_best_move(state: Rush, cook: Cook, steps: Grid<Size?>, move: Move) -> Bool {
+  match move {
+    :work => distance(steps, cook.square) == 0
+    :step(taken) => leads_closer(steps, cook.square, taken) and every other: Direction {
+      if leads_closer(steps, cook.square, other) {
+        rank(state, cook, taken) <= rank(state, cook, other)
+      }
+    }
+    :wait => false
+  }
+}
+
 // Takes the first of these equally good steps that has nobody in the way, or else the first of all.
 // A cook with no steps left to take has arrived.
 fn follow(state: Rush, cook: Cook, directions: [Direction]) -> Move {
+  proved require cook.worked == 0 and routes.are_in_order(directions)
+  claim if result is :step(taken) {
+    directions.has(taken)
+      and every other in directions { rank(state, cook, taken) <= rank(state, cook, other) }
+  } else {
+    result is :work and directions.is_empty()
+  }
+
   first = directions.first() else return :work
   :step(directions.first_where(each => state.outcome(cook, :step(each)) is :step(_)) else first)
 }
 
 pub fn choose(state: Rush, cook: Cook) -> Move {
+  spec open_steps = routes.distances(open_squares(state, cook), free_goals(state, cook))
+  spec queue_steps = routes.distances(state.room.empty_floor(), all_goals(state, cook))
+  claim if cook.worked > 0 {
+    result is :work
+  } else if distance(open_steps, cook.square) >= 0 {
+    is_best_move(state, cook, open_steps, result)
+  } else {
+    is_best_move(state, cook, queue_steps, result)
+  }
+
+  // A layout is never charged a wait because a colleague walked into a counter, worked in the wrong
+  // place or stood idle.
+  claim if cook.worked == 0 {
+    match result {
+      :step(direction) => state.room.is_floor(cook.square.toward(direction))
+      :work => any station: Square { rush.serves(state.room, station, cook, cook.square) }
+      :wait => false
+    }
+  }
+
   if cook.is_working() { return :work }
 
-  room = state.room
-  stations = room.stations_named(cook.task().stage.station)
-  goals = room.work_squares(stations.filter(station => state.is_free(station)))
+  goals = free_goals(state, cook)
   if routes.first_steps(open_squares(state, cook), goals, cook.square) is some(directions) {
     return follow(state, cook, directions)
   }
 
   // With no open route, they walk up to whatever is in the way and queue there.
-  directions = routes.first_steps(room.empty_floor(), room.work_squares(stations), cook.square)
+  directions = routes.first_steps(state.room.empty_floor(), all_goals(state, cook), cook.square)
     else panic("a rush starts only if every station can be reached")
   follow(state, cook, directions)
 }

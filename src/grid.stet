@@ -15,7 +15,13 @@ pub fn Square.toward(self, direction: Direction) -> Square {
   Square { x: @x + direction.dx, y: @y + direction.dy }
 }
 
+pub spec fn are_neighbors(a: Square, b: Square) -> Bool {
+  (a.x - b.x).abs() + (a.y - b.y).abs() == 1
+}
+
 pub fn Square.is_beside(self, other: Square) -> Bool {
+  claim result == are_neighbors(self, other)
+
   (@x - other.x).abs() + (@y - other.y).abs() == 1
 }
 

@@ -41,6 +41,12 @@ pub fn Layout.stations_named(self, name: Str) -> List<Square> {
 
 // The floor squares from which any of these stations can be worked.
 pub fn Layout.work_squares(self, stations: [Square]) -> List<Square> {
+  claim every square: Square {
+    result.has(square)
+      == (@is_floor(square)
+        and any station in stations { grid.are_neighbors(square, @front_of(station)) })
+  }
+
   stations
     .flat_map(station => Direction.all.map(direction => @front_of(station).toward(direction)))
     .filter(square => @is_floor(square))
@@ -59,6 +65,11 @@ pub fn Layout.cooks(self) -> List<CookNumber> {
 
 // Which squares could be walked on if nobody else were here and every door were shut.
 pub fn Layout.empty_floor(self) -> Grid<Bool> {
+  claim result.width == @tiles.width and result.height == @tiles.height
+  claim every square: Square {
+    if result.has(square) { result.at(square) == @is_floor(square) }
+  }
+
   var is_open = grid.filled(@tiles.width, @tiles.height, false)
   for square in is_open.squares() { is_open.set(square, @is_floor(square)) }
   is_open

@@ -1,16 +1,14 @@
 // Shortest routes across the squares that are open.
-import ./grid { Direction, Grid, Square }
+import ./grid { Direction, Grid, Square, are_neighbors }
 
 spec fn is_open_at(is_open: Grid<Bool>, square: Square) -> Bool {
   is_open.has(square) and is_open.at(square)
 }
 
 // A square's distance, or -1 if it has none.
-spec fn distance(steps: Grid<Size?>, square: Square) -> Int {
+pub spec fn distance(steps: Grid<Size?>, square: Square) -> Int {
   if steps.has(square) and steps.at(square) is some(count) { count } else { -1 }
 }
-
-spec fn are_neighbors(a: Square, b: Square) -> Bool { (a.x - b.x).abs() + (a.y - b.y).abs() == 1 }
 
 // A walk over open squares that ends at a goal.
 spec fn is_route(is_open: Grid<Bool>, goals: [Square], route: [Square]) -> Bool {
@@ -157,6 +155,17 @@ fn spread(
   added
 }
 
+// This step is the first of a shortest route.
+pub spec fn leads_closer(steps: Grid<Size?>, from: Square, direction: Direction) -> Bool {
+  distance(steps, from) > 0 and distance(steps, from.toward(direction)) == distance(steps, from) - 1
+}
+
+pub spec fn are_in_order(directions: [Direction]) -> Bool {
+  every i in 0..directions.size {
+    every j in 0..i { Int(directions[j]) < Int(directions[i]) }
+  }
+}
+
 // The directions in which a shortest route to a goal begins. There are none to list if `from` is a
 // goal itself, and no list at all if there's no route.
 pub fn first_steps(is_open: Grid<Bool>, goals: [Square], from: Square) -> List<Direction>? {
@@ -167,6 +176,15 @@ pub fn first_steps(is_open: Grid<Bool>, goals: [Square], from: Square) -> List<D
       distance(fewest, from.toward(direction)) == distance(fewest, from) - 1
     }
   }
+
+  // None is left out, and they're in the order of Direction.
+  claim if result is some(directions) {
+    every direction: Direction {
+      directions.has(direction) == leads_closer(fewest, from, direction)
+    }
+  }
+
+  claim if result is some(directions) { are_in_order(directions) }
 
   steps = distances(is_open, goals)
   remaining = try steps.at(from)
