@@ -32,6 +32,33 @@ pub type App {
   pub readonly comparison: Prepared<Comparison>,
   hand_walks: List<Frozen<HandWalk>> = [],
 }
+  // What she's shown is always about the plan that she has now.
+  claim is_walk_for(@walk, @plan.room, @plan.work)
+  claim is_comparison_for(@comparison, @plan.baseline else @plan.room, @plan.room, @plan.work)
+
+spec fn is_walk_for(prepared: Prepared<Walk>, room: Layout, work: Jobs) -> Bool {
+  match prepared {
+    :ready(walk) => rush.is_rush_of(walk.state, room, work)
+    :not_ready(reason) => readiness.problem(room, work) == reason
+  }
+}
+
+spec fn is_comparison_for(
+  prepared: Prepared<Comparison>,
+  baseline: Layout,
+  room: Layout,
+  work: Jobs,
+) -> Bool {
+  match prepared {
+    :ready(comparison) => comparisons.is_comparison_of(comparison, baseline, room, work)
+    :not_ready(reason) =>
+      readiness.problem(baseline, work) == reason or readiness.problem(room, work) == reason
+  }
+}
+
+spec fn has_restarted(state: App) -> Bool {
+  if state.walk is :ready(walk) { rush.is_at_start(walk.state) }
+}
 
 fn prepare_walk(plan: Plan) -> Prepared<Walk> {
   :ready(Walk.new(plan.room, plan.work) catch e { return :not_ready(e) })
@@ -54,6 +81,11 @@ fn App.switch_to(edit self, take plan: Plan) {
 }
 
 pub fn App.set_plan(edit self, take plan: Plan) {
+  claim @plan == plan
+  claim if plan != old @plan {
+    has_restarted(self) and @earlier_plans.last() is some(earlier) and earlier == old @plan
+  }
+
   if plan == @plan { return }
   @earlier_plans.push(Frozen.of(@plan))
   @switch_to(plan)
@@ -67,6 +99,8 @@ pub fn App.change<E>(edit self, apply: fn(edit Plan) fails E) {
 }
 
 pub fn App.undo(edit self) {
+  claim if (old @earlier_plans).last() is some(earlier) { earlier == @plan and has_restarted(self) }
+
   if @earlier_plans.pop() is some(plan) { @switch_to(plan) }
 }
 

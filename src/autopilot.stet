@@ -165,10 +165,27 @@ pub fn choose(state: Rush, cook: Cook) -> Move {
 
 // Moves every cook who has yet to move in this turn.
 pub fn finish_turn(edit state: Rush) {
-  claim rush.have_same_jobs(state, old state)
+  claim rush.have_same_jobs(state, old state) and state.room == old state.room
+  claim rush.is_between_turns(state)
+  claim state.turn == old state.turn + if (old state).is_over() { 0 } else { 1 }
+  claim before Rush.play(played, move) {
+    played.mover() is some(at) and move == choose(played, played.cooks[at])
+  }
 
   turn = state.turn
   while state.turn == turn and state.mover() is some(mover) {
+    invariant rush.have_same_jobs(state, old state)
+    invariant every at, cook in state.cooks {
+      if rush.has_yet_to_move(cook, turn) { rush.has_yet_to_move((old state).cooks[at], turn) }
+    }
+
+    invariant if (old state).is_over() { identical(state, old state) }
+    invariant if state.turn == turn {
+      state.is_over() == (old state).is_over()
+    } else {
+      state.turn == turn + 1
+    }
+
     state.play(choose(state, state.cooks[mover]))
   }
 }

@@ -7,7 +7,16 @@ import ./rush { Rush }
 pub type Comparison { pub readonly before: Rush, pub readonly after: Rush }
   claim rush.have_same_jobs(@before, @after)
 
+pub spec fn is_comparison_of(both: Comparison, baseline: Layout, room: Layout, work: Jobs) -> Bool {
+  rush.is_rush_of(both.before, baseline, work) and rush.is_rush_of(both.after, room, work)
+}
+
 pub fn Comparison.new(baseline: Layout, room: Layout, work: Jobs) -> Comparison {
+  claim if succeeds { is_comparison_of(result, baseline, room, work) }
+  claim if succeeds {
+    rush.is_at_start(result.before) and rush.is_at_start(result.after)
+  }
+
   Comparison { before: Rush.new(baseline, work), after: Rush.new(room, work) }
 }
 
@@ -15,6 +24,14 @@ pub fn Comparison.is_over(self) -> Bool { @before.is_over() and @after.is_over()
 
 // Plays some turns in both kitchens. One that has finished stays as it is.
 pub fn Comparison.advance(edit self, turns: Size) {
+  claim @before.room == old @before.room and @after.room == old @after.room
+  claim rush.have_same_jobs(@before, old @before)
+
+  // Every move on both sides is the autopilot's.
+  claim before Rush.play(played, move) {
+    played.mover() is some(at) and move == autopilot.choose(played, played.cooks[at])
+  }
+
   for _ in 0..turns {
     autopilot.finish_turn(edit @before)
     autopilot.finish_turn(edit @after)

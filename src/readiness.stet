@@ -43,3 +43,9 @@ pub fn check(room: Layout, work: Jobs) {
     }
   }
 }
+
+// What `check` fails with, as a value that a claim can compare.
+pub fn problem(room: Layout, work: Jobs) -> NotReady? {
+  check(room, work) catch e { return e }
+  none
+}

@@ -69,6 +69,9 @@ pub fn Rush.new(room: Layout, work: Jobs) -> Rush {
     }
   }
 
+  claim if succeeds { is_rush_of(result, room, work) and is_at_start(result) }
+  claim if fails readiness.NotReady(reason) { readiness.problem(room, work) == reason }
+
   readiness.check(room, work)
   var crew = List<Cook>()
   for number in work.cooks() {
@@ -88,13 +91,7 @@ pub fn Rush.new(room: Layout, work: Jobs) -> Rush {
 // The position in `cooks` of whoever moves next, or none once every dish is served.
 pub fn Rush.mover(self) -> Size? {
   claim (result is none) == @is_over()
-
-  // Cooks move in order of their numbers, so the lower number gets a square that two of them want.
-  claim if result is some(mover) {
-    mover < @cooks.size and has_yet_to_move(@cooks[mover], @turn) and every cook in @cooks {
-      if has_yet_to_move(cook, @turn) { @cooks[mover].number <= cook.number }
-    }
-  }
+  claim if result is some(at) { at < @cooks.size and is_next(self, @cooks[at]) }
 
   first_to_move(@cooks, @turn)
 }

@@ -9,6 +9,32 @@ pub spec fn have_same_jobs(first: Rush, second: Rush) -> Bool {
   }
 }
 
+// The rush is in this layout, and its cooks have all of these orders and no others.
+pub spec fn is_rush_of(state: Rush, room: Layout, work: Jobs) -> Bool {
+  state.room == room
+    and every cook in state.cooks { jobs.are_tasks_of(work, cook.number, cook.tasks[..]) }
+    and every order in work.orders {
+      any cook in state.cooks { cook.number == order.cook }
+    }
+}
+
+pub spec fn is_between_turns(state: Rush) -> Bool {
+  every cook in state.cooks {
+    if cook.is_present() { has_yet_to_move(cook, state.turn) }
+  }
+}
+
+// Nothing has happened yet, and each cook is on their own starting square.
+pub spec fn is_at_start(state: Rush) -> Bool {
+  state.turn == 0 and state.bookings.all.size == 0 and every cook in state.cooks {
+    cook.done == 0
+      and cook.worked == 0
+      and cook.tally == Tally {}
+      and cook.holdup is none
+      and state.room.tiles.at(cook.square) == :start(cook.number)
+  }
+}
+
 spec fn has_advanced(before: Cook, after: Cook) -> Bool {
   after.done != before.done or after.worked != before.worked
 }
@@ -63,8 +89,15 @@ spec fn is_counted_exactly(before: Cook, after: Cook) -> Bool {
     and after.tally.waits >= before.tally.waits
 }
 
-spec fn has_yet_to_move(cook: Cook, turn: Int) -> Bool {
+pub spec fn has_yet_to_move(cook: Cook, turn: Int) -> Bool {
   cook.done < cook.tasks.size and cook.tally.steps + cook.tally.waits + cook.tally.work == turn
+}
+
+// Cooks move in order of their numbers, so the lower number gets a square that two of them want.
+pub spec fn is_next(state: Rush, cook: Cook) -> Bool {
+  has_yet_to_move(cook, state.turn) and every other in state.cooks {
+    if has_yet_to_move(other, state.turn) { cook.number <= other.number }
+  }
 }
 
 pub spec fn is_in_use(state: Rush, station: Square) -> Bool {

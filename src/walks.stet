@@ -7,8 +7,20 @@ import ./layout { Layout }
 import ./rush { Move, Rush }
 
 pub type Walk { opening: Frozen<Rush>, moves: List<Move> = [], pub readonly state: Rush }
+  claim rush.is_at_start(@opening)
+  claim is_same_rush(@state, @opening)
+  claim rush.is_between_turns(@state) and @state.turn == @moves.size
+
+// These are two moments of a rush in one layout, with the same jobs.
+spec fn is_same_rush(first: Rush, second: Rush) -> Bool {
+  first.room == second.room and rush.have_same_jobs(first, second)
+}
 
 pub fn Walk.new(room: Layout, work: Jobs) -> Walk {
+  claim if succeeds {
+    rush.is_rush_of(result.state, room, work) and rush.is_at_start(result.state)
+  }
+
   state = Rush.new(room, work)
   Walk { opening: Frozen.of(state), state }
 }
@@ -20,10 +32,26 @@ pub fn Walk.owner(self) -> read Cook? {
 
 // Plays one whole turn. The owner moves first, so the kitchen is still as she saw it.
 pub fn Walk.play(edit self, move: Move) {
+  claim is_same_rush(@state, old @state)
+  claim @state.turn == old @state.turn + if (old @state).is_over() { 0 } else { 1 }
+
+  // Her move goes to cook 1, and every other cook's is the autopilot's.
+  claim before Rush.play(played, made) {
+    every cook in played.cooks {
+      if rush.is_next(played, cook) {
+        made == if cook.number == 1 { move } else { autopilot.choose(played, cook) }
+      }
+    }
+  }
+
   if @state.is_over() { return }
 
   turn = @state.turn
   if @owner() is not none { @state.play(move) }
+  prove every cook in @state.cooks {
+    if rush.has_yet_to_move(cook, turn) { cook.number != 1 }
+  }
+
   if @state.turn == turn { autopilot.finish_turn(edit @state) }
   @moves.push(move)
 }
@@ -36,6 +64,8 @@ pub fn Walk.suggestion(self) -> Move {
 
 // Goes back to the start of an earlier turn.
 pub fn Walk.rewind(edit self, turn: Size) {
+  claim is_same_rush(@state, old @state)
+
   played = replace(edit @moves, [])
   @state = @opening
   for move in played[..turn] { @play(move) }
