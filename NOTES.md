@@ -33,5 +33,6 @@
 - A typed station name takes the spelling that the plan already has, whatever its case. In a file
   that's written by hand, names have to match exactly.
 - An oven that's moved turns its door if that side is blocked.
+- A save that fails is shown, and tried again with the plan as it then is.
 - If something else changes the file during a run, it isn't overwritten. A plan that can't be saved
   is printed at the end, and the exit code is 1.

@@ -39,7 +39,7 @@ fn open(options: Options) -> Storage {
 
 // A save that fails is reported, and tried again.
 fn autosave(edit state: State) {
-  if state.app.plan == state.storage.plan { return state.save_problem.clear() }
+  if state.storage.has_saved(state.app.plan) { return state.save_problem.clear() }
 
   if ui.every("save", save_interval) {
     state.storage.save(state.app.plan) catch e { state.save_problem = "Not saved: {e}" }

@@ -3,8 +3,13 @@ import io
 import ./app { Plan }
 import ./plan_file
 
-// `plan` is what this run last read from the file, or wrote to it.
-pub type Storage { path: Path, pub readonly plan: Plan }
+pub type Storage {
+  path: Path,
+  // What this run last read from the file, or wrote to it.
+  pub readonly plan: Plan,
+  // A plan whose save failed partway, so that the file may hold it instead.
+  unconfirmed: Plan? = none,
+}
 
 // A missing file stands for `new_plan`, and isn't created until that changes.
 pub fn Storage.open(path: Path, new_plan: Plan) -> Storage {
@@ -15,18 +20,26 @@ pub fn Storage.open(path: Path, new_plan: Plan) -> Storage {
   Storage { path, plan: plan_file.decode(bytes) }
 }
 
+pub fn Storage.has_saved(self, plan: Plan) -> Bool { plan == @plan and @unconfirmed is none }
+
 // Saves the plan if it's new. This fails rather than overwrite what something else has written.
 pub fn Storage.save(edit self, plan: Plan) {
-  if plan == @plan { return }
+  if @has_saved(plan) { return }
 
   io.update(@path, contents => {
     if contents is some(bytes) {
       found = plan_file.decode(bytes) catch _ { fail io.error(@path, :changed) }
-      if found != @plan and found != plan { fail io.error(@path, :changed) }
+      if found != @plan and found != @unconfirmed and found != plan {
+        fail io.error(@path, :changed)
+      }
+
+      @plan = found
     }
 
+    @unconfirmed = plan
     plan_file.encode(plan).into_bytes()
   })
 
   @plan = plan
+  @unconfirmed = none
 }
