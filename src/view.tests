@@ -126,6 +126,40 @@ test "a baseline that can't cook the orders isn't given easier ones" {
   expect screen.contains("The baseline can't cook these orders. There's no station named Wok.")
 }
 
+test "the first layout that's walked or rearranged is the baseline, if it can cook the orders" {
+  expect after(each(".", move_fridge, "{move_fridge}\rl\r1.")).plan.baseline == galley().room
+  expect after("2x{each("1.", move_fridge)}").plan.baseline is none
+}
+
+// Cooks 1 and 3 both want a grill. In the baseline there's only one, so cook 3 has to queue.
+fn second_grill() -> Plan {
+  var work = one_each(["Grill*5", "Grill"])
+  work.orders[1].cook = 3
+  Plan { room: sketch(["G.1.3...G"]), work, baseline: sketch(["G1.3....#"]) }
+}
+
+test "the comparison shows each cook's own counts, and each layout's own worn paths" {
+  screen = after("5", second_grill()).screen
+  expect screen.contains("1 0 1 +1 0 0 0") and screen.contains("3 2 3 +1 3 0 -3")
+  expect screen.contains("All 2 4 +2 3 0 -3")
+  expect screen.contains("Now: 2 more steps and 3 fewer waits.")
+  expect screen.contains("│Gri · 3 ███│ │Gri · · · · Gri│")
+}
+
+test "the owner's row has her own latest counts, and nobody else's" {
+  screen = after(".aaaaaar..aaaaaa5", second_grill()).screen
+  expect screen.contains("1, by hand 1 2 │")
+
+  var without_her = second_grill()
+  without_her.work.orders[0].cook = 3
+  expect after(".".repeat(20), without_her).screen.contains("Every dish is served")
+  expect not after(".".repeat(20) + "5", without_her).screen.contains("by hand")
+}
+
+test "there's no verdict until both layouts have served every dish" {
+  expect after("{move_fridge}5{each("", "s")}r.....").screen.contains("Replaying: turn 5")
+}
+
 test "no keys break a screen of any size, and undo gets the plan back" (seed: u32) {
   var rng = random.new(seed), state = App.new(galley())
   var view = View.new(state), session = ui.Session.new((80, 24))

@@ -1,3 +1,4 @@
+import ./helpers { one_each }
 import ./sample
 
 test "taking turns back leaves the kitchen exactly as it was" (
@@ -20,4 +21,9 @@ test "following the suggestions gives the autopilot's rush" {
     autopilot.finish_turn(edit automatic)
     expect walk.state == automatic
   }
+}
+
+test "walking into an oven's side costs no turn, even if it's her next station" {
+  walk = Walk.new(sample.sketch(["1v", ".."]), one_each(["Oven"]))
+  expect walk.move_toward(:east) is none
 }
