@@ -10,10 +10,11 @@
 
 ## Rules that must always hold
 1. A dish advances only at the right station, and in recipe order.
-2. Nobody walks through a counter or onto an open oven door, and no two cooks share a square.
+2. Nobody walks through a counter or onto an open oven door, and no two cooks share a square or
+   use one station at once.
 3. Colleagues take the shortest open route, and the same cook always yields.
 4. The counts are exact: each turn of each cook is one step, one wait or one turn of work.
-5. A comparison gives both layouts identical orders.
+5. A comparison gives both layouts identical orders. It and the walk are always of the current plan.
 6. A replay always ends with every dish served. Cooks never jam for good.
 7. What I entered is there when I come back, and a file that can't be read is never overwritten.
 

@@ -39,19 +39,36 @@ squares left of Prep. Then press 5:
 
 ## What's proved, and what's only tested
 Proved, for any moves in any kitchen:
-- A dish advances only at the next station on its cook's list, one turn of work at a time.
+- Each order goes to its own cook, with every stage of its recipe once and in order. A dish advances
+  only at its next station, one turn of work at a time.
 - Cooks move one square at a time, stay on the floor, never share a square, and never step onto an
   open door.
+- A station serves one cook at a time. An oven's door is open during the work and for two turns
+  after, and a square is clear only once every door onto it has shut.
+- A task that's begun goes on, and a legal step or turn of work never becomes a wait.
+- Cooks move in order of their numbers. Only a lower number squeezes past a higher one, after a
+  wait, and never past a cook who's in the middle of a task.
 - Each turn of each cook is counted once: as a step if they moved, as work if their dish advanced,
   and otherwise as a wait.
-- Given the open squares, the route finder offers only steps along a shortest route, and misses no
-  goal that can be reached.
-- Both sides of a comparison have the same cooks, with the same lists of tasks.
+- A colleague heads along a shortest open route to a free station. With none, they head along the
+  shortest route that an empty kitchen would have, and so queue at what's in the way. In a tie they
+  prefer a clear square, and then north, east, south, west.
+- In a walk, your moves go to cook 1 alone. Every other move, and every move in a comparison, is
+  chosen as a colleague's.
+- The walk and the comparison are always of the current layouts and orders, after an undo too, and
+  both sides of a comparison have identical tasks. An edit or an undo restarts the walk.
 
-Only tested: turning recipes and orders into those lists; which squares count as floor, and as beside
-a station; when doors open and shut; who yields, and which squares a colleague takes to be open; that
-every replay ends; the worn paths, the totals and the rest of the screens; and editing and saving.
-Indexes and arithmetic are checked as the program runs.
+Where the proofs stop:
+- They take as given which squares are floor, where a station and its door are, which way each
+  direction points, and that a cook leaves after their last task. Those are only tested.
+- They cover a move that's completed, and don't rule out a crash. Indexes and arithmetic are checked
+  as the program runs, and so is that each order has a recipe and each cook a way to their station.
+- That every replay ends is only tested, and so is whether a layout can cook the orders at all.
+- They end at each cook's counts. The totals, the worn paths, your own row in Compare and the rest
+  of the screens are only tested. So are editing, choosing the baseline, taking turns back and saving.
+
+The tests play drawn kitchens beside a plain version of the rules, in src/plain_rush.tests. They try
+saving with a power cut or a disk error at each step, and from three runs at once.
 
 A cafe's comparison is immediate. One with 12 cooks and 500 orders on 40 by 30 squares takes about
 ten seconds, and the keys keep working meanwhile.
