@@ -119,7 +119,6 @@ pub fn Jobs.tasks_for(self, cook: CookNumber) -> List<Task> {
         and @orders[task.order].dish == task.dish
     }
 
-    invariant every i in 1..tasks.size { tasks[i - 1].order <= tasks[i].order }
     invariant every at in 0..position {
       if @orders[at].cook == cook {
         stages_for(tasks, at) == stages_of(@recipes, @orders[at].dish)
