@@ -21,6 +21,12 @@ test "an open oven door sends a colleague the long way round" {
   expect finished(rows, ["Oven*20", "Fridge"]).cooks[1].tally == Tally { steps: 8, work: 1 }
 }
 
+test "a colleague goes round an open door even while their station is in use" {
+  state =
+    finished(["####v####", "#.2..1..#", "#.#####G3", "#.......#"], ["Oven*30", "Grill", "Grill*12"])
+  expect state.cooks[1].tally == Tally { steps: 9, waits: 3, work: 1 }
+}
+
 test "when two meet in an aisle, the higher number goes round" {
   state = finished(["F1...2X", "#.###.#", "#.....#"], ["Pass", "Fridge"])
   expect state.cooks[0].tally == Tally { steps: 4, work: 1 }
