@@ -150,6 +150,13 @@ pub fn choose(state: Rush, cook: Cook) -> Move {
     }
   }
 
+  // Nor because they walked into a door or a cook who won't yield, when there was a way round. That
+  // holds whether or not their station is in use.
+  spec any_open_steps = routes.distances(open_squares(state, cook), all_goals(state, cook))
+  claim if result is :step(direction) and distance(any_open_steps, cook.square) >= 0 {
+    is_open_to(state, cook, cook.square.toward(direction))
+  }
+
   if cook.is_working() { return :work }
 
   goals = free_goals(state, cook)
