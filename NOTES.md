@@ -25,6 +25,7 @@
 - A cook on whose square a door opens can step off it, but can't squeeze anyone onto it.
 - Between equally short routes, a colleague prefers a free square, and then north, east, south, west.
 - Stations that share a name stand in for each other, and a colleague goes to the nearest free one.
+  If no free one is in reach, they go and wait beside the nearest that's in use.
 - Walking into a wall or a counter costs the owner no turn. Walking into a cook or an open door, or
   working in the wrong place, costs a wait. Walking into her next station works there, unless it's
   an oven.

@@ -24,7 +24,7 @@ On screens 2 to 5, u undoes an edit. Page Up and Page Down scroll a crew of more
 To try it, open the sample, press 2, and carry the fridge from the right wall to the counter three
 squares left of Prep. Then press 5:
 
-    Now: 186 fewer steps and 5 fewer waits. Done on turn 141, against 201 before.
+    Now: 154 fewer steps and 5 more waits. Done on turn 142, against 172 before.
 
 ## How a rush goes
 - In each turn, every cook takes a step, works or waits. They move in order of their numbers.
@@ -50,9 +50,10 @@ Proved, for any moves in any kitchen:
   wait, and never past a cook who's in the middle of a task.
 - Each turn of each cook is counted once: as a step if they moved, as work if their dish advanced,
   and otherwise as a wait.
-- A colleague heads along a shortest open route to a free station. With none, they head along the
-  shortest route that an empty kitchen would have, and so queue at what's in the way. In a tie they
-  prefer a clear square, and then north, east, south, west.
+- A colleague heads along a shortest open route to a free station, or else to one that's in use.
+  Only with no open route to either do they head along the shortest route that an empty kitchen
+  would have, and so queue at what's in the way. In a tie they prefer a clear square, and then
+  north, east, south, west.
 - In a walk, your moves go to cook 1 alone. Every other move, and every move in a comparison, is
   chosen as a colleague's.
 - The walk and the comparison are always of the current layouts and orders, after an undo too, and

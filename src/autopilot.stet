@@ -130,10 +130,13 @@ fn follow(state: Rush, cook: Cook, directions: [Direction]) -> Move {
 }
 
 pub fn choose(state: Rush, cook: Cook) -> Move {
-  spec open_steps = routes.distances(open_squares(state, cook), free_goals(state, cook))
+  spec free_steps = routes.distances(open_squares(state, cook), free_goals(state, cook))
+  spec open_steps = routes.distances(open_squares(state, cook), all_goals(state, cook))
   spec queue_steps = routes.distances(state.room.empty_floor(), all_goals(state, cook))
   claim if cook.worked > 0 {
     result is :work
+  } else if distance(free_steps, cook.square) >= 0 {
+    is_best_move(state, cook, free_steps, result)
   } else if distance(open_steps, cook.square) >= 0 {
     is_best_move(state, cook, open_steps, result)
   } else {
@@ -152,20 +155,25 @@ pub fn choose(state: Rush, cook: Cook) -> Move {
 
   // Nor because they walked into a door or a cook who won't yield, when there was a way round. That
   // holds whether or not their station is in use.
-  spec any_open_steps = routes.distances(open_squares(state, cook), all_goals(state, cook))
-  claim if result is :step(direction) and distance(any_open_steps, cook.square) >= 0 {
+  claim if result is :step(direction) and distance(open_steps, cook.square) >= 0 {
     is_open_to(state, cook, cook.square.toward(direction))
   }
 
   if cook.is_working() { return :work }
 
-  goals = free_goals(state, cook)
-  if routes.first_steps(open_squares(state, cook), goals, cook.square) is some(directions) {
+  is_open = open_squares(state, cook)
+  if routes.first_steps(is_open, free_goals(state, cook), cook.square) is some(directions) {
+    return follow(state, cook, directions)
+  }
+
+  // With no free station in reach, they go and wait beside one that's in use.
+  goals = all_goals(state, cook)
+  if routes.first_steps(is_open, goals, cook.square) is some(directions) {
     return follow(state, cook, directions)
   }
 
   // With no open route, they walk up to whatever is in the way and queue there.
-  directions = routes.first_steps(state.room.empty_floor(), all_goals(state, cook), cook.square)
+  directions = routes.first_steps(state.room.empty_floor(), goals, cook.square)
     else panic("a rush starts only if every station can be reached")
   follow(state, cook, directions)
 }

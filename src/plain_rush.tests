@@ -137,8 +137,10 @@ fn PlainRush.colleagues_move(self, cook: PlainCook) -> Move {
   var open = @floor.filter(square => @is_open_to(cook, square))
   var stations = @free_stations(cook).map(at => @stations[at])
   if route_length(open, stations, cook.square) is none {
-    (open, stations) = (@floor, @named(cook.stages_left[0].station))
+    stations = @named(cook.stages_left[0].station)
   }
+
+  if route_length(open, stations, cook.square) is none { open = @floor }
 
   length = route_length(open, stations, cook.square) else panic("every station can be reached")
   if length == 0 { return :work }
