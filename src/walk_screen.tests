@@ -25,6 +25,12 @@ test "Space works at the station, and so does walking into it" {
   expect after(each("l ", "ll")).contains("✓Fridge > Pass*2")
 }
 
+test "between two grills, she works at the one that she walks into" {
+  var state = App.new(Plan { room: sketch(["2G1G"]), work: one_each(["Grill*5", "Grill*5"]) })
+  screen = screen_after("ll", (edit provider) => with ui.View = edit provider { show(edit state) })
+  expect screen.contains("2 2 Dish 2 at Grill, 2 of 5 0 0 2")
+}
+
 test "a wall or the wrong station costs no turn, but working in the wrong place does" {
   expect after("khj").contains("turn 0")
   expect after(" ").contains("not at Fridge yet 0 1 0")
