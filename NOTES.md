@@ -27,8 +27,9 @@
 - Stations that share a name stand in for each other, and a colleague goes to the nearest free one.
   If no free one is in reach, they go and wait beside the nearest that's in use.
 - Walking into a wall or a counter costs the owner no turn. Walking into a cook or an open door, or
-  working in the wrong place, costs a wait. Walking into her next station works there, unless it's
-  an oven.
+  working in the wrong place, costs a wait. Walking into her next station works at that very one,
+  unless it's an oven, and costs a wait if it's in use.
+- Beside two free stations of one name, Space and a colleague take the first in reading order.
 - The first layout that's walked or rearranged, while it can cook the orders, becomes the baseline.
   If the baseline can't cook later orders, there's no comparison until she chooses a new one.
 - Any edit restarts the walk. Walks and the undo history aren't saved, but both layouts are.

@@ -110,7 +110,7 @@ spec fn is_best_move(state: Rush, cook: Cook, steps: Grid<Size?>, move: Move) ->
         rank(state, cook, taken) <= rank(state, cook, other)
       }
     }
-    :wait => false
+    :work_at(_) | :wait => false
   }
 }
 
@@ -149,7 +149,7 @@ pub fn choose(state: Rush, cook: Cook) -> Move {
     match result {
       :step(direction) => state.room.is_floor(cook.square.toward(direction))
       :work => any station: Square { rush.serves(state.room, station, cook, cook.square) }
-      :wait => false
+      :work_at(_) | :wait => false
     }
   }
 

@@ -20,7 +20,13 @@ fn neighbor(square: Square, direction: Direction) -> Square {
   }
 }
 
-data PlainStation { name: Text, front: Square, is_oven: Bool, last_used: Int? = none }
+data PlainStation {
+  name: Text,
+  square: Square,
+  front: Square,
+  is_oven: Bool,
+  last_used: Int? = none,
+}
 
 fn PlainStation.was_used_since(self, turn: Int) -> Bool {
   @last_used is some(last) and last >= turn
@@ -53,10 +59,20 @@ data PlainRush {
 
 fn plain_station(symbol: u8, square: Square) -> PlainStation? {
   if "^>v<".find(symbol) is some(side) {
-    return PlainStation { name: "Oven", front: neighbor(square, compass[side]), is_oven: true }
+    return PlainStation {
+      name: "Oven",
+      square,
+      front: neighbor(square, compass[side]),
+      is_oven: true,
+    }
   }
 
-  PlainStation { name: ["Fridge", "Prep"][try "FP".find(symbol)], front: square, is_oven: false }
+  PlainStation {
+    name: ["Fridge", "Prep"][try "FP".find(symbol)],
+    square,
+    front: square,
+    is_oven: false,
+  }
 }
 
 // It's none if this kitchen can't cook the orders.
@@ -175,9 +191,10 @@ fn PlainRush.try_step(edit self, at: Size, direction: Direction) -> Bool {
   true
 }
 
-fn PlainRush.try_work(edit self, at: Size) -> Bool {
-  nearby =
-    @free_stations(@cooks[at]).filter(each => @stations[each].is_worked_from(@cooks[at].square))
+fn PlainRush.try_work(edit self, at: Size, chosen: Square? = none) -> Bool {
+  nearby = @free_stations(@cooks[at])
+    .filter(each => @stations[each].is_worked_from(@cooks[at].square))
+    .filter(each => chosen is none or chosen == @stations[each].square)
   edit cook = @cooks[at]
   station = cook.station else nearby.first() else return false
   @stations[station].last_used = @turn
@@ -211,6 +228,7 @@ fn PlainRush.play_turn(edit self, owners_move: Move?) {
     is_made = match move {
       :step(direction) => @try_step(at, direction)
       :work => @try_work(at)
+      :work_at(station) => @try_work(at, station)
       :wait => false
     }
 
@@ -288,7 +306,8 @@ test "a walk goes by the written rules, and ends however the owner began it" (se
   var walk = Walk.new(sketch(kitchen.lines()), work)
   var plain = plain_start(kitchen.lines(), work) else panic("it can cook the orders")
   while not plain.is_over() {
-    whim = if plain.turn < 30 { moves.get(rng.below(9)) } else { none }
+    choices = moves + [Move.work_at(neighbor(plain.cooks[0].square, compass[rng.below(4)]))]
+    whim = if plain.turn < 30 { choices.get(rng.below(10)) } else { none }
     walk.play(whim else walk.suggestion())
     plain.play_turn(whim)
     expect_same(walk.state, plain)

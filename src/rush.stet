@@ -9,7 +9,8 @@ import ./jobs { Jobs }
 import ./layout { Layout }
 import ./readiness
 
-pub type Move = step(Direction) | work | wait
+// `work` takes any free station that will do, and `work_at` only the one on that square.
+pub type Move = step(Direction) | work | work_at(Square) | wait
 
 // The steps that ended on a square, and the turns that were lost standing on it.
 pub data Wear { steps: Int = 0, waits: Int = 0 }
@@ -147,20 +148,23 @@ fn Rush.step_outcome(self, cook: Cook, direction: Direction) -> Outcome {
   }
 }
 
-fn Rush.work_outcome(self, cook: Cook) -> Outcome {
+fn Rush.work_outcome(self, cook: Cook, chosen: Square?) -> Outcome {
   claim if result is :start_work(station) {
-    serves(@room, station, cook, cook.square) and not is_in_use(self, station)
+    (chosen is none or chosen == station) and can_begin_at(self, cook, station)
   } else {
-    result is :wait(_) and not can_work_from(self, cook, cook.square)
+    result is :wait(_) and every station: Square {
+      if chosen is none or chosen == station { not can_begin_at(self, cook, station) }
+    }
   }
 
   var holdup = Holdup.wrong_station
   stations = @room.stations_named(cook.task().stage.station)
   for at, station in stations {
     invariant every each in stations[..at] {
-      if serves(@room, each, cook, cook.square) { is_in_use(self, each) }
+      if chosen is none or chosen == each { not can_begin_at(self, cook, each) }
     }
 
+    if chosen is not none and chosen != station { continue }
     if not cook.square.is_beside(@room.front_of(station)) { continue }
     if @is_free(station) { return :start_work(station) }
     holdup = :station_in_use
@@ -175,7 +179,8 @@ pub fn Rush.outcome(self, cook: Cook, move: Move) -> Outcome {
 
   match move {
     :step(direction) => @step_outcome(cook, direction)
-    :work => @work_outcome(cook)
+    :work => @work_outcome(cook, none)
+    :work_at(station) => @work_outcome(cook, station)
     :wait => :wait(:by_choice)
   }
 }
@@ -205,7 +210,8 @@ pub fn Rush.play(edit self, move: Move) {
   claim @turn
     == old @turn + if any cook in @cooks { has_yet_to_move(cook, old @turn) } { 0 } else { 1 }
 
-  // All work is done under a booking, and a booking is made only for a task that's begun.
+  // All work is done under a booking, and a booking is made only for a task that's begun, at a
+  // station that the move asked for.
   claim every at, cook in old @cooks {
     if has_advanced(cook, @cooks[at]) {
       any booking in @bookings.all { is_booking_for(@room, cook, booking) }
@@ -215,6 +221,7 @@ pub fn Rush.play(edit self, move: Move) {
   claim if @bookings.all != old @bookings.all {
     @bookings.all.last() is some(booking)
       and @bookings.all == old @bookings.all + [booking]
+      and asks_for(move, booking.station)
       and any at, cook in old @cooks {
         cook.worked == 0 and has_advanced(cook, @cooks[at]) and is_booking_for(@room, cook, booking)
       }

@@ -118,6 +118,12 @@ pub spec fn serves(room: Layout, station: Square, cook: Cook, square: Square) ->
     and square.is_beside(room.front_of(station))
 }
 
+spec fn can_begin_at(state: Rush, cook: Cook, station: Square) -> Bool {
+  serves(state.room, station, cook, cook.square) and not is_in_use(state, station)
+}
+
+spec fn asks_for(move: Move, station: Square) -> Bool { move is :work or move == :work_at(station) }
+
 // After a wait, the lower number may squeeze past a cook who isn't at work and has yet to move.
 spec fn can_pass(state: Rush, cook: Cook, other: Cook) -> Bool {
   cook.number < other.number
@@ -135,7 +141,11 @@ spec fn can_step_to(state: Rush, cook: Cook, target: Square) -> Bool {
 
 // A task that's begun goes on. Otherwise the cook makes their move just if it's legal.
 spec fn follows_move(state: Rush, move: Move, before: Cook, after: Cook) -> Bool {
-  if before.worked > 0 or (move is :work and can_work_from(state, before, before.square)) {
+  can_begin = any station: Square {
+    asks_for(move, station) and can_begin_at(state, before, station)
+  }
+
+  if before.worked > 0 or can_begin {
     has_advanced(before, after)
   } else if move is :step(direction)
       and can_step_to(state, before, before.square.toward(direction)) {

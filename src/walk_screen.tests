@@ -2,9 +2,13 @@ import ./app { Plan }
 import ./helpers { one_each, screen_after }
 import ./sample { sketch }
 
-fn after(keys: Str, dishes: [Str] = ["Fridge, Pass*2", "Oven*9"]) -> Text {
-  var state = App.new(Plan { room: sketch(["X1.F", "#v..", "2..."]), work: one_each(dishes) })
+fn played(keys: Str, plan: Plan) -> Text {
+  var state = App.new(plan)
   screen_after(keys, (edit provider) => with ui.View = edit provider { show(edit state) })
+}
+
+fn after(keys: Str, dishes: [Str] = ["Fridge, Pass*2", "Oven*9"]) -> Text {
+  played(keys, Plan { room: sketch(["X1.F", "#v..", "2..."]), work: one_each(dishes) })
 }
 
 test "the screen shows the ticket, and where to stand" {
@@ -25,10 +29,17 @@ test "Space works at the station, and so does walking into it" {
   expect after(each("l ", "ll")).contains("✓Fridge > Pass*2")
 }
 
+fn two_grills() -> Plan {
+  Plan { room: sketch(["2G1G"]), work: one_each(["Grill*5", "Grill*5"]) }
+}
+
 test "between two grills, she works at the one that she walks into" {
-  var state = App.new(Plan { room: sketch(["2G1G"]), work: one_each(["Grill*5", "Grill*5"]) })
-  screen = screen_after("ll", (edit provider) => with ui.View = edit provider { show(edit state) })
-  expect screen.contains("2 2 Dish 2 at Grill, 2 of 5 0 0 2")
+  expect played("ll", two_grills()).contains("2 2 Dish 2 at Grill, 2 of 5 0 0 2")
+}
+
+test "walking into a grill that's in use costs a wait, and Space takes the one that's free" {
+  expect played(".h", two_grills()).contains("1 Dish 1 waiting for Grill 0 2 0")
+  expect played(". ", two_grills()).contains("1 Dish 1 at Grill, 1 of 5 0 1 1")
 }
 
 test "a wall or the wrong station costs no turn, but working in the wrong place does" {

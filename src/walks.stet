@@ -79,5 +79,5 @@ pub fn Walk.move_toward(self, direction: Direction) -> Move? {
   if @state.room.is_floor(target) { return :step(direction) }
 
   is_next = @state.room.is_station(target, cook.task().stage.station)
-  if is_next and @state.room.door_of(target) is none { :work } else { none }
+  if is_next and @state.room.door_of(target) is none { :work_at(target) } else { none }
 }
