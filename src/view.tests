@@ -1,6 +1,8 @@
 import random
 import ./app { Plan }
+import ./grid { Square }
 import ./helpers { one_each, screen_after }
+import ./layout { Station }
 import ./sample { sketch }
 
 fn galley() -> Plan {
@@ -64,6 +66,20 @@ fn stack(typed: Typed) -> List<Text> {
 
 test "a recipe is added, with the kitchen's spelling of its stations" {
   expect after("3aTea: fridge, PASS*2\r").screen.contains("Tea Fridge > Pass*2 0")
+}
+
+test "a new station has one spelling, however often a recipe names it" {
+  expect after("3\r, wok, Wok\r2llsWok\r1").screen.contains("Fridge > Pass > wok > wok")
+}
+
+test "a station that only the baseline has keeps its spelling" {
+  expect after("2llsWok\r5b2xlswok\r3\r, wok\r5").screen.contains("The same 1 order")
+}
+
+test "a recipe keeps to its station where a hand-written plan has two that differ only in case" {
+  var plan = Plan { ..galley(), work: one_each(["FRIDGE"]) }
+  plan.room.tiles.set(Square { x: 4, y: 1 }, :station(Station { name: "FRIDGE" }))
+  expect after("3\r*2\r", plan).plan.work.recipes[0].line() == "Dish 1: FRIDGE*2"
 }
 
 test "a recipe that's refused stays on the screen, to be corrected" {
