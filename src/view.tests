@@ -82,6 +82,28 @@ test "a recipe keeps to its station where a hand-written plan has two that diffe
   expect after("3\r*2\r", plan).plan.work.recipes[0].line() == "Dish 1: FRIDGE*2"
 }
 
+test "no typing gives a plan two spellings of one station" (seed: u32) {
+  var rng = random.new(seed), plan = galley()
+  for number in 0..20 {
+    names = List.filled_by(2, _ => ["wok", "Wok", "WOK", "pass", "Pass"][rng.below(5)])
+    square = "l".repeat(rng.below(2))
+    edits = [
+      "2{square}s{erase_line}{names[0]}\r",
+      "2{square}x",
+      "3aTea {number}: {names.join(",")}\r",
+      "3x",
+      "5b",
+      "5s",
+    ]
+    plan = after(edits[rng.below(edits.size)], plan).plan
+
+    spellings = plan.room.station_names()
+      + (plan.baseline else plan.room).station_names()
+      + plan.work.recipes.flat_map(recipe => recipe.stages.map(stage => stage.station))
+    expect Set.of(spellings).size == Set.of(spellings.map(name => name.lower_ascii())).size
+  }
+}
+
 test "a recipe that's refused stays on the screen, to be corrected" {
   expect after("3aTea: Pass*0\r").screen.contains("from 1 to 999")
   expect after("3aTea: Pass*0\r\x7f4\r").screen.contains("Tea Pass*4 0")
