@@ -13,10 +13,15 @@ import ./walks { Walk }
 // none.
 pub data Plan { room: Layout, work: Jobs, baseline: Layout? = none }
 
-// How the plan already spells this station, so that typing "fridge" finds the Fridge.
-pub fn Plan.spelling(self, typed: Str) -> Text {
-  in_recipes = @work.recipes.flat_map(recipe => recipe.stages.map(stage => stage.station))
-  known = @room.station_names() + in_recipes
+// How the plan already spells this station, so that typing "fridge" finds the Fridge. `typed_with`
+// has the names that are being entered along with it, which aren't in the plan yet.
+pub fn Plan.spelling(self, typed: Str, typed_with: [Text] = []) -> Text {
+  // A hand-written plan can have two stations whose names differ only in case.
+  if not @room.stations_named(typed).is_empty() { return typed }
+
+  in_recipes = @work.recipes.flat_map(recipe => recipe.stations())
+  in_baseline = @baseline?.station_names() else []
+  known = @room.station_names() + in_recipes + in_baseline + typed_with
   known.first_where(name => unicode.name_key(name) == unicode.name_key(typed)) else typed
 }
 

@@ -53,6 +53,8 @@ pub fn Stage.line(self) -> Text {
 
 pub fn Recipe.line(self) -> Text { "{@name}: {@stages.map(stage => stage.line()).join(", ")}" }
 
+pub fn Recipe.stations(self) -> List<Text> { @stages.map(stage => stage.station) }
+
 pub fn Jobs.add_recipe(edit self, take recipe: Recipe) {
   if @recipes.any(other => other.name == recipe.name) { fail RecipeProblem.name_taken }
   @recipes.push(recipe)

@@ -74,7 +74,8 @@ fn RecipesScreen.ask_for_recipe(edit self, edit state: App) {
 
 fn store(edit plan: Plan, writing: Writing) {
   var recipe = jobs.parse_recipe(writing.draft.text)
-  for edit stage in recipe.stages { stage.station = plan.spelling(stage.station) }
+  typed = recipe.stations()
+  for edit stage in recipe.stages { stage.station = plan.spelling(stage.station, typed) }
   if writing.replacing is some(at) {
     plan.work.replace_recipe(at, recipe)
   } else {
