@@ -169,6 +169,10 @@ test "the first layout that's walked or rearranged is the baseline, if it can co
   expect after("2x{each("1.", move_fridge)}").plan.baseline is none
 }
 
+test "an edit that's undone after a walk is compared with the layout that was walked" {
+  expect after("2lx1.2u5").screen.contains("All 6 8 +2")
+}
+
 // Cooks 1 and 3 both want a grill. In the baseline there's only one, so cook 3 has to queue.
 fn second_grill() -> Plan {
   var work = one_each(["Grill*5", "Grill"])
