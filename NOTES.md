@@ -31,6 +31,7 @@
   unless it's an oven, and costs a wait if it's in use.
 - Beside two free stations of one name, Space and a colleague take the first in reading order.
 - The first layout that's walked or rearranged, while it can cook the orders, becomes the baseline.
+  Undoing that rearrangement takes the choice back, but no undo takes back one made by a walk.
   If the baseline can't cook later orders, there's no comparison until she chooses a new one.
 - Any edit restarts the walk. Walks and the undo history aren't saved, but both layouts are.
 - A typed station name takes the spelling that either layout or a recipe already has, whatever its

@@ -122,7 +122,13 @@ pub fn App.rearrange(edit self, from: Square, to: Square) {
 }
 
 pub fn App.play(edit self, move: Move) {
-  if @needs_baseline() { @plan.baseline = @plan.room }
+  if @needs_baseline() {
+    // A walk isn't an edit, so no undo takes this back.
+    baseline = copy @plan.room
+    @plan.baseline = baseline
+    for edit earlier in @earlier_plans { earlier.edit_value(plan => plan.baseline = baseline) }
+  }
+
   if edit @walk is :ready(walk) {
     had_tickets = walk.owner() is not none
     walk.play(move)
