@@ -128,6 +128,10 @@ test "an order's dish, cook and place in the stack can be changed" {
 
 const move_fridge = "2llll\rhhh\r"
 
+test "an undo in the middle of carrying a station doesn't leave her holding a counter" {
+  expect after("{move_fridge}\ruj\r").plan == galley()
+}
+
 test "after a station is moved, the comparison gives exact counts for both layouts" {
   screen = after("{move_fridge}5").screen
   expect screen.contains("All 8 2 -6 0 0 0")
