@@ -132,6 +132,19 @@ test "an undo in the middle of carrying a station doesn't leave her holding a co
   expect after("{move_fridge}\ruj\r").plan == galley()
 }
 
+test "whatever happens while she carries a thing, she puts down that thing or nothing" {
+  from = Square { x: each(0..5), y: 0 }
+  setup = "{move_fridge}h{"l".repeat(from.x)}"
+  meanwhile = each("", "u", "5s2", "5b2", "3xu2", "4a2", "4a2uu", "1l2")
+  picked_up = after(setup).plan.room.tiles.at(from)
+  var room = after("{setup}{meanwhile}").plan.room
+  if picked_up is not :floor and room.tiles.at(from) == picked_up {
+    room.exchange(from, from.toward(:south))
+  }
+
+  expect after("{setup}\r{meanwhile}j\r").plan.room == room
+}
+
 test "after a station is moved, the comparison gives exact counts for both layouts" {
   screen = after("{move_fridge}5").screen
   expect screen.contains("All 8 2 -6 0 0 0")
