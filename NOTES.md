@@ -36,6 +36,7 @@
 - Any edit restarts the walk. Walks and the undo history aren't saved, but both layouts are.
 - A typed station name takes the spelling that either layout or a recipe already has, whatever its
   case. In a file that's written by hand, names have to match exactly.
+- If an undo or a swap takes away the thing that she's carrying, she's left empty-handed.
 - An oven that's moved turns its door if that side is blocked.
 - A save that fails is shown, and tried again with the plan as it then is.
 - If something else changes the file during a run, it isn't overwritten. A plan that can't be saved

@@ -20,10 +20,12 @@ const keys = """
   - +     shorter, longer
   """
 
+// The thing that's being moved, and where it was picked up.
+type Carried { tile: Tile, from: Square }
+
 pub type LayoutScreen {
   cursor: Square = Square { x: 0, y: 0 },
-  // Where the thing that's being moved was picked up.
-  carried_from: Square? = none,
+  carried: Carried? = none,
   station_name: Draft? = none,
   was_resize_refused: Bool = false,
 }
@@ -47,21 +49,25 @@ pub fn LayoutScreen.show(edit self, edit state: App) {
   // A resize or an undo may have moved a wall past the cursor.
   tiles = state.plan.room.tiles
   @cursor = Square { x: min(@cursor.x, tiles.width - 1), y: min(@cursor.y, tiles.height - 1) }
-  if @carried_from is some(from) and not tiles.has(from) { @carried_from = none }
+
+  // An undo or a swap may have taken away what she picked up.
+  if @carried is some(held) and not (tiles.has(held.from) and tiles.at(held.from) == held.tile) {
+    @carried = none
+  }
 
   @draw(state)
   if widgets.pressed_direction() is some(direction) and tiles.has(@cursor.toward(direction)) {
     @cursor = @cursor.toward(direction)
   }
 
-  if @carried_from is some(from) { @carry(edit state, from) } else { @build(edit state) }
+  if @carried?.from is some(from) { @carry(edit state, from) } else { @build(edit state) }
   @ask_for_name(edit state)
   if @was_resize_refused and ui.after("refusal", 3s) { @was_resize_refused = false }
 }
 
 fn LayoutScreen.draw(self, state: App) {
   var room = copy state.plan.room
-  if @carried_from is some(from) { room.exchange(from, @cursor) }
+  if @carried?.from is some(from) { room.exchange(from, @cursor) }
 
   var cells = floor_map.of_layout(room)
   tile = room.tiles.at(@cursor)
@@ -78,7 +84,7 @@ fn LayoutScreen.draw(self, state: App) {
     ui.column(width: :fixed(32), gap: 1, padding: (0, 1), () => {
       ui.text(describe(tile), style: Style { bold: true })
       ui.text(
-        if @carried_from is none {
+        if @carried is none {
           keys
         } else {
           "Carry it with the arrow keys. It trades places with whatever you put it on."
@@ -94,15 +100,18 @@ fn LayoutScreen.draw(self, state: App) {
 fn LayoutScreen.carry(edit self, edit state: App, from: Square) {
   if ui.is_pressed(:enter, help: "put down") {
     state.rearrange(from, @cursor)
-    @carried_from = none
+    @carried = none
   }
 
-  if ui.is_pressed(:escape, help: "put back") { @carried_from = none }
+  if ui.is_pressed(:escape, help: "put back") { @carried = none }
 }
 
 fn LayoutScreen.build(edit self, edit state: App) {
   tile = copy state.plan.room.tiles.at(@cursor)
-  if ui.is_pressed(:enter, help: "pick up") and tile is not :floor { @carried_from = @cursor }
+  if ui.is_pressed(:enter, help: "pick up") and tile is not :floor {
+    @carried = Carried { tile, from: @cursor }
+  }
+
   if ui.is_pressed(:char('s')) {
     @station_name = Draft { text: if tile is :station(station) { station.name } else { "" } }
   }
