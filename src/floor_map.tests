@@ -10,6 +10,11 @@ test "a layout shows its stations, counters, cooks and doors" {
   expect screen.contains("│FriOve███│") and screen.contains("│(1) ↓    │")
 }
 
+test "an arrow points the way that its door opens" {
+  expect drawn(of_layout(sketch([">..<^"])), (20, 6)).contains("│Ove →  ← OveOve│")
+  expect drawn(of_layout(sketch([".", "^"])), (20, 6)).contains("│ ↑ │")
+}
+
 test "a room that doesn't fit scrolls to the focus" {
   cells = of_layout(sketch(["F.....", "......", "......", ".....X"]))
   screen = drawn(cells, (11, 4), Square { x: 5, y: 3 })

@@ -23,6 +23,11 @@ test "a plan reads back the same, with any name that can be typed" (typed: Text,
   expect decode(encode(plan)) == plan
 }
 
+test "an oven's door reads back on the same side" {
+  plan = Plan { room: sample.sketch(["^>v<"]), work: Jobs {} }
+  expect decode(encode(plan)) == plan
+}
+
 test "a plan that makes no sense is refused, with the reason" {
   expect refusal(`["..#"]`, each(`[]`, `[""]`, `["..#", "."]`))
     == "The rows have to make a rectangle."

@@ -40,6 +40,10 @@ test "a station takes the spelling that the plan has for it" {
   expect after("2lsfridge\r").plan.room == sketch(["XF..F", "1...."])
 }
 
+test "a station that's renamed keeps its door" {
+  expect after("2lllldds{erase_line}Oven\r").plan.room == sketch(["X#..<", "1...."])
+}
+
 test "a bad name is refused, and typing it triggers no shortcuts" {
   typed = after("2lsq1x,\r")
   expect typed.plan == galley() and typed.screen.contains("A name can't be blank")

@@ -53,6 +53,11 @@ test "the end shows the totals and the worn floor" {
   expect screen.contains("Pas · 1 Fri")
 }
 
+test "a kitchen that doesn't fit is shown around the owner" {
+  plan = Plan { room: sketch(["2{".".repeat(30)}1F"]), work: one_each(["Fridge", "Fridge"]) }
+  expect played("", plan).contains("(1)Fri│")
+}
+
 test "turns can be taken back" {
   expect after("l.\x7f") == after("l") and after(each("l. r", "\x7f")) == after("")
 }
