@@ -183,6 +183,7 @@ pub fn finish_turn(edit state: Rush) {
   claim rush.have_same_jobs(state, old state) and state.room == old state.room
   claim rush.is_between_turns(state)
   claim state.turn == old state.turn + if (old state).is_over() { 0 } else { 1 }
+  claim if (old state).is_over() { state.is_over() }
   claim before Rush.play(played, move) {
     played.mover() is some(at) and move == choose(played, played.cooks[at])
   }

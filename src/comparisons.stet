@@ -22,17 +22,26 @@ pub fn Comparison.new(baseline: Layout, room: Layout, work: Jobs) -> Comparison 
 
 pub fn Comparison.is_over(self) -> Bool { @before.is_over() and @after.is_over() }
 
+// The rush has had all of these turns, or ended before it could.
+spec fn has_played(state: Rush, first_turn: Int, turns: Int) -> Bool {
+  state.turn == first_turn + turns or (state.is_over() and state.turn < first_turn + turns)
+}
+
 // Plays some turns in both kitchens. One that has finished stays as it is.
 pub fn Comparison.advance(edit self, turns: Size) {
   claim @before.room == old @before.room and @after.room == old @after.room
   claim rush.have_same_jobs(@before, old @before)
+  claim has_played(@before, old @before.turn, turns) and has_played(@after, old @after.turn, turns)
 
   // Every move on both sides is the autopilot's.
   claim before Rush.play(played, move) {
     played.mover() is some(at) and move == autopilot.choose(played, played.cooks[at])
   }
 
-  for _ in 0..turns {
+  for count in 0..turns {
+    invariant has_played(@before, old @before.turn, count)
+    invariant has_played(@after, old @after.turn, count)
+
     autopilot.finish_turn(edit @before)
     autopilot.finish_turn(edit @after)
   }
