@@ -7,6 +7,14 @@
   and the owner is cook 1.
 - **When do orders arrive?** The spec speaks of a stack, so all of them are there at the start, and
   each names its cook.
+- **Should a colleague go round a door to join a queue?** If every square beside their station is
+  taken, no route is open, so they head straight for it and may wait at a door on the way. They
+  could take an open route to the back of the queue instead, which would change the counts.
+- **Should a door wait for the square to be clear?** Here it opens even onto a cook, who may stay
+  there and begin a task. If the oven's cook had to wait, tight layouts would show more waits.
+- **Should the maps scroll by hand?** They follow a cook, and nothing marks a map that's cut off. At
+  80 by 24, Compare shows 12 by 10 squares, so the rest of a larger kitchen's worn paths need a
+  larger terminal.
 
 ## Rules that must always hold
 1. A dish advances only at the right station, and in recipe order.

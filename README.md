@@ -66,10 +66,12 @@ Where the proofs stop:
   as the program runs, and so is that each order has a recipe and each cook a way to their station.
 - That every replay ends is only tested, and so is whether a layout can cook the orders at all.
 - They end at each cook's counts. The totals, the worn paths, your own row in Compare and the rest
-  of the screens are only tested. So are editing, choosing the baseline, taking turns back and saving.
+  of the screens are only tested. So are which move a key makes, editing, choosing the baseline,
+  taking turns back and saving.
 
 The tests play drawn kitchens beside a plain version of the rules, in src/plain_rush.tests. They try
 saving with a power cut or a disk error at each step, and from three runs at once.
 
-A cafe's comparison is immediate. One with 12 cooks and 500 orders on 40 by 30 squares takes about
-ten seconds, and the keys keep working meanwhile.
+A cafe's comparison is immediate. One with 12 cooks and 500 orders on 40 by 30 squares takes a few
+seconds, and the keys keep working meanwhile. Taking a turn back replays the walk, so in that
+kitchen it takes about 0.4 s after 2,000 turns.
