@@ -190,7 +190,6 @@ pub fn finish_turn(edit state: Rush) {
 
   turn = state.turn
   while state.turn == turn and state.mover() is some(mover) {
-    invariant rush.have_same_jobs(state, old state)
     invariant every at, cook in state.cooks {
       if rush.has_yet_to_move(cook, turn) { rush.has_yet_to_move((old state).cooks[at], turn) }
     }

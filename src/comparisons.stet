@@ -39,6 +39,7 @@ pub fn Comparison.advance(edit self, turns: Size) {
   }
 
   for count in 0..turns {
+    // The two sides keep in step until one of them has finished.
     invariant has_played(@before, old @before.turn, count)
     invariant has_played(@after, old @after.turn, count)
 
