@@ -1,20 +1,7 @@
 # Notes
 
 ## Open questions
-- **Who walks the owner's cook in a comparison?** Her keystrokes mean nothing once a station has
-  moved, so the program walks every cook in both layouts. Her own counts are shown beside those.
-- **Who yields?** The spec only asks for a fixed rule. Here the lower number has the right of way,
-  and the owner is cook 1.
-- **When do orders arrive?** The spec speaks of a stack, so all of them are there at the start, and
-  each names its cook.
-- **Should a colleague go round a door to join a queue?** If every square beside their station is
-  taken, no route is open, so they head straight for it and may wait at a door on the way. They
-  could take an open route to the back of the queue instead, which would change the counts.
-- **Should a door wait for the square to be clear?** Here it opens even onto a cook, who may stay
-  there and begin a task. If the oven's cook had to wait, tight layouts would show more waits.
-- **Should the maps scroll by hand?** They follow a cook, and nothing marks a map that's cut off. At
-  80 by 24, Compare shows 12 by 10 squares, so the rest of a larger kitchen's worn paths need a
-  larger terminal.
+None.
 
 ## Rules that must always hold
 1. A dish advances only at the right station, and in recipe order.
@@ -25,8 +12,28 @@
 5. A comparison gives both layouts identical orders. It and the walk are always of the current plan.
 6. A replay always ends with every dish served. Cooks never jam for good.
 7. What I entered is there when I come back, and a file that can't be read is never overwritten.
+8. Scrolling can bring every square into view, and never changes the plan, the baseline or a count.
 
 ## Other rules
+The owner has settled these:
+- The program walks every cook in a comparison. Her own counts are shown beside those.
+- The lower number has the right of way, and she is cook 1.
+- All orders are there at the start, and each names its cook.
+- A colleague with no open route heads straight for their station, and may wait at a door on the way.
+
+The maps:
+- A map's border has ◀, ▲, ▶ or ▼ on just the sides where squares are hidden, clear of its title.
+  The line of keys then names the keys that scroll, and fits 80 columns.
+- Walk's map follows the lowest number who's still in the kitchen, and both of Compare's follow that
+  cook in Now. Layout's always follows its cursor.
+- Compare's maps have the same square at their top left, except that a smaller room's stops at its
+  own walls.
+- Scrolling moves one square from what's shown, and stops at the walls. The view is within the room
+  after a resize, a swap or an undo too.
+- A scrolled map goes back to following at r, on leaving the screen, and in Walk when a turn is
+  played or taken back. A key that moves nothing and plays no turn neither starts nor stops following.
+
+The rest:
 - A cook takes their own orders one at a time, from the top, and leaves the kitchen after the last.
   A cook with no orders doesn't come in.
 - A cook who has begun a task stays until it's done. A task takes from 1 to 999 turns.
