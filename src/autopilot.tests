@@ -49,6 +49,30 @@ test "a dead end that's packed with cooks clears" {
   expect finished(["F4213X"], [dish, dish, dish, dish]).cooks.all(cook => cook.tally.work == 3)
 }
 
+fn tallies(state: Rush) -> List<Tally> { state.cooks.map(cook => cook.tally) }
+
+test "a colleague doesn't begin a task under an open door" {
+  state = finished(["#v##", "12..", "#P##"], ["Oven*5", "Prep*5"])
+  expect tallies(state) == [Tally { work: 5 }, Tally { waits: 7, work: 5 }] and state.turn == 12
+}
+
+test "an oven stays shut while a cook works on its door's square, their last turn included" {
+  turns = each(5, 1)
+  state = finished(["#v##", "21..", "#P##"], ["Prep*{turns}", "Oven*5"])
+  expect tallies(state) == [Tally { work: turns }, Tally { waits: turns, work: 5 }]
+  expect state.turn == turns + 5
+}
+
+test "a colleague who's under a door goes to another side of their station" {
+  state = finished(["#v##", "12..", "#P.#"], ["Oven*5", "Prep*5"])
+  expect state.cooks[1].tally == Tally { steps: 2, work: 5 } and state.turn == 7
+}
+
+test "a colleague goes to another oven if a cook is working at the door of the nearest" {
+  state = finished(["#v##v", "#12..", "#P###"], ["Prep*5", "Oven*5"])
+  expect state.cooks[1].tally == Tally { steps: 1, work: 5 } and state.turn == 6
+}
+
 // Cook 1's first move, when every cook wants the fridge.
 fn first_move(rows: [Str]) -> Move {
   room = sketch(rows)

@@ -16,3 +16,12 @@ test "a layout's rush is the same on either side, whatever it's compared with" {
   expect forward.after.total().steps < forward.before.total().steps
   expect forward.after.total().work == forward.before.total().work
 }
+
+test "the sample cafe has the counts that README.md gives" {
+  var moved = sample.cafe()
+  moved.exchange(Square { x: 11, y: 1 }, Square { x: 5, y: 3 })
+  both = finished(sample.cafe(), moved)
+  (before, after) = (both.before.total(), both.after.total())
+  expect before.steps == 504 and before.waits == 32 and both.before.turn == 172
+  expect after.steps == 504 - 154 and after.waits == 32 + 5 and both.after.turn == 142
+}

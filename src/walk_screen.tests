@@ -42,6 +42,35 @@ test "walking into a grill that's in use costs a wait, and Space takes the one t
   expect played(". ", two_grills()).contains("1 Dish 1 at Grill, 1 of 5 0 1 1")
 }
 
+// Prep is across a narrow aisle from the oven, whose door opens onto the second square of `aisle`.
+fn across_the_aisle(aisle: Str, dishes: [Str]) -> Plan {
+  Plan { room: sketch(["#v##", aisle, "#P##"]), work: one_each(dishes) }
+}
+
+test "the crew shows who waits for a door, and who waits for the cook at one" {
+  expect played("a", across_the_aisle("12..", ["Oven*5", "Prep*5"]))
+    .contains("Dish 2 waiting for an oven door 0 1 0")
+  expect played("a", across_the_aisle("21..", ["Prep*{each(5, 1)}", "Oven*5"]))
+    .contains("Dish 2 waiting for cook 1 0 1 0")
+}
+
+test "under an open door, each key that would work costs her a wait" {
+  plan = across_the_aisle("21..", ["Prep*5", "Oven*5"])
+  caught = played(".{each(" ", "j", "\x1b[B", "a")}", plan)
+  expect caught.contains("Dish 1 waiting for an oven door 0 2 0")
+  expect caught.contains("An oven door is open") and not caught.contains("Space")
+
+  ended = played(".   {"\x1b[B".repeat(3)}     ", plan)
+  expect ended.contains("1 (you) finished 0 7 5") and ended.contains("2 finished 0 0 5")
+  expect ended.contains("After turn 12")
+}
+
+test "she can't open an oven onto a colleague who's at work" {
+  screen = played(".{each(" ", "a")}", across_the_aisle("12..", ["Oven*5", "Prep*5"]))
+  expect screen.contains("Dish 1 waiting for cook 2 0 2 0")
+  expect screen.contains("Cook 2 is working") and not screen.contains("Space")
+}
+
 test "a wall or the wrong station costs no turn, but working in the wrong place does" {
   expect after("khj").contains("turn 0")
   expect after(" ").contains("not at Fridge yet 0 1 0")
