@@ -5,9 +5,16 @@ import ./layout { CookNumber }
 // How many turns an oven's door stays open after the work there ends.
 const door_linger = 2
 
-// One task's use of a station, from turn `start` up to but not including turn `end`. `door` is the
-// square that the station's door covers, if it has one.
-pub data Booking { cook: CookNumber, station: Square, door: Square?, start: Int, end: Int }
+// One task's use of a station, from turn `start` up to but not including turn `end`. The cook
+// stands on `square`, and `door` is the one that the station's door covers, if it has one.
+pub data Booking {
+  cook: CookNumber,
+  square: Square,
+  station: Square,
+  door: Square?,
+  start: Int,
+  end: Int,
+}
 
 pub type Bookings {
   // Every booking so far. The program keeps only the two grids, which give the same answers.
@@ -21,6 +28,13 @@ pub type Bookings {
   claim every i in 0..@all.size {
     every j in 0..i {
       if @all[j].station == @all[i].station { @all[j].end <= @all[i].start }
+    }
+  }
+
+  // In no turn does a cook work on a square that an open door covers.
+  claim every task in @all {
+    every baking in @all {
+      if baking.door == task.square { task.end <= baking.start or baking.end + 2 <= task.start }
     }
   }
 

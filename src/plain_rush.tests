@@ -1,6 +1,7 @@
 // The rush once more, slowly, from the words of README.md and NOTES.md, and tests that the program
 // agrees with it. It reads a sketch's symbols itself, and must call none of the program's rules.
 import random
+import ./autopilot
 import ./comparisons { Comparison }
 import ./cooks { Tally }
 import ./grid { Direction, Square }
@@ -326,5 +327,29 @@ test "a comparison ends with the counts that the written rules give each layout"
     var plain = plain_start(kitchens[side].lines(), work) else panic("it can cook the orders")
     for _ in 0..state.turn { plain.play_turn(none) }
     expect_same(state, plain)
+  }
+}
+
+test "whatever moves the cooks make, none of them works in a turn when a door covers them" (
+  seed: u32,
+) {
+  var rng = random.new(seed)
+  work = random_jobs(edit rng)
+  var state = Rush.new(sketch(random_kitchen(edit rng, work).lines()), work)
+  while not state.is_over() {
+    before = copy state
+    while state.turn == before.turn and state.mover() is some(at) {
+      whim = if state.turn < 60 { moves.get(rng.below(12)) } else { none }
+      state.play(whim else autopilot.choose(state, state.cooks[at]))
+    }
+
+    // A door that opened during the turn is still open after it.
+    for at, cook in state.cooks {
+      if cook.tally.work > before.cooks[at].tally.work {
+        expect not before.has_open_door(cook.square) and not state.has_open_door(cook.square)
+      }
+    }
+
+    expect state.turn < 1000
   }
 }

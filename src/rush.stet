@@ -236,9 +236,10 @@ pub fn Rush.play(edit self, move: Move) {
       walk(edit @cooks[other], here, edit @wear)
     }
     :start_work(station) => {
-      cook = @cooks[mover].number
+      (cook, square) = (@cooks[mover].number, @cooks[mover].square)
+      door = @room.door_of(station)
       end = @turn + @cooks[mover].task().stage.turns
-      @bookings.add(Booking { cook, station, door: @room.door_of(station), start: @turn, end })
+      @bookings.add(Booking { cook, square, station, door, start: @turn, end })
       @cooks[mover].work()
     }
     :keep_working => @cooks[mover].work()

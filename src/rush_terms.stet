@@ -64,6 +64,7 @@ spec fn keeps_to_recipe(room: Layout, before: Cook, after: Cook) -> Bool {
 spec fn is_booking_for(room: Layout, cook: Cook, booking: Booking) -> Bool {
   cook.done < cook.tasks.size
     and booking.cook == cook.number
+    and booking.square == cook.square
     and room.is_station(booking.station, cook.tasks[cook.done].stage.station)
     and cook.square.is_beside(room.front_of(booking.station))
     and booking.door == room.door_of(booking.station)
