@@ -13,6 +13,7 @@ None.
 6. A replay always ends with every dish served. Cooks never jam for good.
 7. What I entered is there when I come back, and a file that can't be read is never overwritten.
 8. Scrolling can bring every square into view, and never changes the plan, the baseline or a count.
+9. In no turn does a cook work on a square that an open oven door covers.
 
 ## Other rules
 The owner has settled these:
@@ -37,10 +38,14 @@ The rest:
 - A cook takes their own orders one at a time, from the top, and leaves the kitchen after the last.
   A cook with no orders doesn't come in.
 - A cook who has begun a task stays until it's done. A task takes from 1 to 999 turns.
-- A cook on whose square a door opens can step off it, but can't squeeze anyone onto it.
+- A door may open onto a cook who's only standing there. They can stay or step off, but can't squeeze
+  anyone onto it.
+- Trying to work at their station from under a door costs a cook a wait, "waiting for an oven door".
+  Trying an oven while cook N works on its door's square is "waiting for cook N". If several things
+  are in the way, a door is named first, then a cook, and then a station that's in use.
 - Between equally short routes, a colleague prefers a free square, and then north, east, south, west.
-- Stations that share a name stand in for each other, and a colleague goes to the nearest free one.
-  If no free one is in reach, they go and wait beside the nearest that's in use.
+- Stations that share a name stand in for each other, and a colleague goes to the nearest square
+  from which they could begin now. If none is in reach, they go and wait beside the nearest station.
 - Walking into a wall or a counter costs the owner no turn. Walking into a cook or an open door, or
   working in the wrong place, costs a wait. Walking into her next station works at that very one,
   unless it's an oven, and costs a wait if it's in use.

@@ -31,6 +31,8 @@ squares left of Prep. Then press 5:
 - A cook works from beside a station, and a station serves one cook at a time.
 - An oven's door covers the square in front of it, and the cook stands beside that square. It's open
   during the work and for two turns after.
+- **Nobody works under an open door.** A cook can't begin a task there, and an oven counts as in use
+  in every turn in which a cook works on its door's square.
 - **The higher number yields,** unless they're in the middle of a task. So a colleague takes the
   shortest route that avoids open doors, cooks at work and lower numbers. If there's none, they walk
   up to what's in the way and queue.

@@ -68,9 +68,10 @@ fn free_goals(state: Rush, cook: Cook) -> List<Square> {
 
   stations = state.room.stations_named(cook.task().stage.station)
   state.room.work_squares(stations.filter(station => state.is_free(station)))
+    .filter(square => not state.has_open_door(square))
 }
 
-// The squares on which they could begin it if no station were in use.
+// The squares on which they could begin it if no station were in use and every door were shut.
 fn all_goals(state: Rush, cook: Cook) -> List<Square> {
   claim every square: Square {
     result.has(square)
@@ -166,7 +167,7 @@ pub fn choose(state: Rush, cook: Cook) -> Move {
     return follow(state, cook, directions)
   }
 
-  // With no free station in reach, they go and wait beside one that's in use.
+  // With nowhere in reach to begin now, they go and wait beside the nearest of their stations.
   goals = all_goals(state, cook)
   if routes.first_steps(is_open, goals, cook.square) is some(directions) {
     return follow(state, cook, directions)

@@ -153,7 +153,8 @@ fn open_route_length(state: Rush, cook: Cook, from: Square) -> Int? {
 
   var reached: List<Square> = [from]
   for length in 0..=open.size {
-    if reached.any(square => fronts.any(front => front.is_beside(square))) { return length }
+    clear = reached.filter(square => not state.has_open_door(square))
+    if clear.any(square => fronts.any(front => front.is_beside(square))) { return length }
     reached = open.filter(square => reached.any(other => other.is_beside(square)))
   }
 

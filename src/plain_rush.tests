@@ -47,6 +47,7 @@ data PlainCook {
   tally: Tally = Tally {},
   has_just_waited: Bool = false,
   has_moved: Bool = false,
+  last_worked: Int? = none,
 }
 
 data PlainRush {
@@ -107,12 +108,17 @@ fn plain_start(rows: [Str], work: Jobs) -> PlainRush? {
   plain
 }
 
-fn route_length(open: [Square], stations: [PlainStation], from: Square) -> Int? {
+// A route may not end on a square that's `covered`.
+fn route_length(
+  open: [Square],
+  stations: [PlainStation],
+  from: Square,
+  covered: [Square] = [],
+) -> Int? {
   var reached = open.filter(square => square == from)
   for length in 0..open.size {
-    if stations.any(station => reached.any(square => station.is_worked_from(square))) {
-      return length
-    }
+    ends = reached.filter(square => not covered.has(square))
+    if stations.any(station => ends.any(square => station.is_worked_from(square))) { return length }
 
     reached = open.filter(square => compass.any(way => reached.has(neighbor(square, way))))
   }
@@ -128,10 +134,18 @@ fn PlainRush.has_open_door(self, square: Square) -> Bool {
   @stations.any(each => each.is_oven and each.front == square and each.was_used_since(@turn - 2))
 }
 
-// The positions of the stations that this cook needs next, and that nobody is using.
+// Someone has worked there in this turn, or is in the middle of a task and so is going to.
+fn PlainRush.is_worked_on(self, square: Square) -> Bool {
+  @cooks.any(
+    cook => cook.square == square and (cook.last_worked == @turn or cook.station is not none)
+  )
+}
+
+// The positions of the stations that this cook needs next, and that aren't in use.
 fn PlainRush.free_stations(self, cook: PlainCook) -> List<Size> {
   var free = List<Size>()
   for at, station in @stations {
+    if station.is_oven and @is_worked_on(station.front) { continue }
     is_taken = station.was_used_since(@turn) or @cooks.any(other => other.station == at)
     if station.name == cook.stages_left[0].station and not is_taken { free.push(at) }
   }
@@ -153,16 +167,20 @@ fn PlainRush.is_open_to(self, cook: PlainCook, square: Square) -> Bool {
 fn PlainRush.colleagues_move(self, cook: PlainCook) -> Move {
   var open = @floor.filter(square => @is_open_to(cook, square))
   var stations = @free_stations(cook).map(at => @stations[at])
-  if route_length(open, stations, cook.square) is none {
+  var covered = @floor.filter(square => @has_open_door(square))
+  if route_length(open, stations, cook.square, covered) is none {
     stations = @named(cook.stages_left[0].station)
+    covered = []
   }
 
   if route_length(open, stations, cook.square) is none { open = @floor }
 
-  length = route_length(open, stations, cook.square) else panic("every station can be reached")
+  length =
+    route_length(open, stations, cook.square, covered) else panic("every station can be reached")
   if length == 0 { return :work }
-  ways =
-    compass.filter(way => route_length(open, stations, neighbor(cook.square, way)) == length - 1)
+  ways = compass.filter(
+    way => route_length(open, stations, neighbor(cook.square, way), covered) == length - 1
+  )
   :step(ways.first_where(way => @is_clear(neighbor(cook.square, way))) else ways[0])
 }
 
@@ -193,6 +211,8 @@ fn PlainRush.try_step(edit self, at: Size, direction: Direction) -> Bool {
 }
 
 fn PlainRush.try_work(edit self, at: Size, chosen: Square? = none) -> Bool {
+  if @cooks[at].station is none and @has_open_door(@cooks[at].square) { return false }
+
   nearby = @free_stations(@cooks[at])
     .filter(each => @stations[each].is_worked_from(@cooks[at].square))
     .filter(each => chosen is none or chosen == @stations[each].square)
@@ -200,6 +220,7 @@ fn PlainRush.try_work(edit self, at: Size, chosen: Square? = none) -> Bool {
   station = cook.station else nearby.first() else return false
   @stations[station].last_used = @turn
   cook.station = station
+  cook.last_worked = @turn
   cook.worked += 1
   cook.tally.work += 1
   if cook.worked == cook.stages_left[0].turns {

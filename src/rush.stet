@@ -6,7 +6,7 @@ import ./bookings { Booking, Bookings }
 import ./cooks { Cook, Holdup, Tally }
 import ./grid { Direction, Grid, Square }
 import ./jobs { Jobs }
-import ./layout { Layout }
+import ./layout { CookNumber, Layout }
 import ./readiness
 
 // `work` takes any free station that will do, and `work_at` only the one on that square.
@@ -117,7 +117,16 @@ pub fn Rush.total(self) -> Tally {
 
 pub fn Rush.has_open_door(self, square: Square) -> Bool { @bookings.has_open_door(square, @turn) }
 
-pub fn Rush.is_free(self, station: Square) -> Bool { @bookings.is_free(station, @turn) }
+// The cook who works, in this turn, on the square that this station's door would cover.
+fn Rush.worker_at_door(self, station: Square) -> CookNumber? {
+  @bookings.worker_on(try @room.door_of(station), @turn)
+}
+
+pub fn Rush.is_free(self, station: Square) -> Bool {
+  claim result == not is_in_use(self, station)
+
+  @bookings.is_free(station, @turn) and @worker_at_door(station) is none
+}
 
 // The position in `cooks` of whoever stands there.
 pub fn Rush.occupant(self, square: Square) -> Size? {
@@ -157,6 +166,9 @@ fn Rush.work_outcome(self, cook: Cook, chosen: Square?) -> Outcome {
     }
   }
 
+  // A wait is blamed on a door or a cook only if that's really in the way.
+  claim if result is :wait(reason) { is_fair_to_blame(self, cook, reason) }
+
   var holdup = Holdup.wrong_station
   stations = @room.stations_named(cook.task().stage.station)
   for at, station in stations {
@@ -164,10 +176,15 @@ fn Rush.work_outcome(self, cook: Cook, chosen: Square?) -> Outcome {
       if chosen is none or chosen == each { not can_begin_at(self, cook, each) }
     }
 
+    invariant is_fair_to_blame(self, cook, holdup)
+
     if chosen is not none and chosen != station { continue }
     if not cook.square.is_beside(@room.front_of(station)) { continue }
+    if @has_open_door(cook.square) { return :wait(:open_door) }
     if @is_free(station) { return :start_work(station) }
-    holdup = :station_in_use
+    if holdup is not :cook(_) {
+      holdup = if @worker_at_door(station) is some(other) { :cook(other) } else { :station_in_use }
+    }
   }
 
   :wait(holdup)

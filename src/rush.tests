@@ -57,6 +57,18 @@ test "a cook who's caught by a door can step off it, but can't push anyone onto 
   expect after(rows, ["Fridge", "Oven, Fridge"], "-w >-").cooks[0].holdup == :cook(2)
 }
 
+test "a wait at a station is blamed on a door first, and then on a cook at an oven's door" {
+  caught = after(["#v#", "12.", "#P3"], ["Oven*5", "Prep", "Prep*5"], "w-w www")
+  expect caught.cooks[1].holdup == :open_door
+
+  between = after(["#v#v#", each("1.32.", ".23.1"), "#P#P#"], ["Oven*5", "Prep*5", "Oven"], "www")
+  expect between.cooks[2].holdup == :cook(2)
+}
+
+test "a door isn't blamed for work in the wrong place" {
+  expect after(["#v#F", "12.."], ["Oven*5", "Fridge"], "ww").cooks[1].holdup == :wrong_station
+}
+
 test "the lower number gets a square that two cooks want" {
   state = after(["2.1F"], ["Fridge", "Fridge"], "<>")
   expect state.cooks[0].square.x == 1 and state.cooks[1].holdup == :cook(1)

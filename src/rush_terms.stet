@@ -101,13 +101,17 @@ pub spec fn is_next(state: Rush, cook: Cook) -> Bool {
   }
 }
 
+// A cook works at the station in this turn, or on the square that its door would cover.
 pub spec fn is_in_use(state: Rush, station: Square) -> Bool {
-  any each in state.bookings.all { each.station == station and state.turn < each.end }
+  any each in state.bookings.all {
+    (each.station == station or state.room.door_of(station) == each.square)
+      and state.turn < each.end
+  }
 }
 
-// The square is at a station that the cook needs next, and that nobody is using.
+// No door covers the square, and it's at a station that the cook needs next and that isn't in use.
 pub spec fn can_work_from(state: Rush, cook: Cook, square: Square) -> Bool {
-  any station: Square {
+  not is_under_door(state, square) and any station: Square {
     serves(state.room, station, cook, square) and not is_in_use(state, station)
   }
 }
@@ -120,7 +124,22 @@ pub spec fn serves(room: Layout, station: Square, cook: Cook, square: Square) ->
 }
 
 spec fn can_begin_at(state: Rush, cook: Cook, station: Square) -> Bool {
-  serves(state.room, station, cook, cook.square) and not is_in_use(state, station)
+  serves(state.room, station, cook, cook.square)
+    and not is_in_use(state, station)
+    and not is_under_door(state, cook.square)
+}
+
+// This may be given as the reason why the cook can't begin their task.
+spec fn is_fair_to_blame(state: Rush, cook: Cook, reason: Holdup) -> Bool {
+  match reason {
+    :open_door => is_under_door(state, cook.square)
+    :cook(number) => any station: Square {
+      serves(state.room, station, cook, cook.square) and any each in state.bookings.all {
+        each.cook == number and state.room.door_of(station) == each.square and state.turn < each.end
+      }
+    }
+    else => true
+  }
 }
 
 spec fn asks_for(move: Move, station: Square) -> Bool { move is :work or move == :work_at(station) }

@@ -109,6 +109,8 @@ fn advice(state: Rush, cook: Cook) -> Text {
     :keep_working => "Keep at it with Space: {stage.turns - cook.worked} to go."
     :start_work(_) => "Press Space to work at {stage.station}."
     :wait(:station_in_use) => "{stage.station} is in use. Press . to wait."
+    :wait(:open_door) => "An oven door is open over your square. Step off it, or press . to wait."
+    :wait(:cook(number)) => "Cook {number} is working where the oven door opens. Press . to wait."
     else => "You're (1). Walk with the arrow keys to a ◆ by {stage.station}."
   }
 }
