@@ -5,6 +5,7 @@ import extra/tui { Style }
 import ./grid { Direction, Grid, Square }
 import ./layout { CookNumber, Layout, Tile }
 import ./rush { Rush, Wear }
+import ./viewports { Extent, Viewport }
 
 // A square is three columns wide, which leaves room for the start of a station's name.
 const cell_width = 3
@@ -15,6 +16,7 @@ const ink: tui.Color = :numbered(16)
 const counter_style = Style { color: :numbered(240) }
 const station_style = Style { color: ink, background: :numbered(152) }
 const oven_style = Style { color: ink, background: :numbered(217) }
+const mark_style = Style { color: :yellow, bold: true }
 const open_door = Cell { text: "═══", style: Style { color: :numbered(231), background: :red } }
 const goal = Cell { text: " ◆ ", style: Style { color: :green, bold: true } }
 
@@ -133,27 +135,55 @@ fn fitted(text: Str) -> Text {
   kept + " ".repeat(cell_width - tui.display_width(kept))
 }
 
-// The first of `shown` squares out of `total`, chosen to keep `focus` near the middle.
-fn first_shown(focus: Int, shown: Int, total: Int) -> Int {
-  (focus - shown / 2).clamp(0, max(total - shown, 0))
-}
-
-// Fills a panel with the cells. If they don't all fit, it shows those around `focus`.
+// Draws the cells in a border. If they don't all fit, it shows those around `focus`.
 pub fn show(title: Str, cells: Grid<Cell>, focus: Square) {
   ui.with_size((columns, rows) => {
-    width = min(cells.width * cell_width + 2, columns)
-    height = min(cells.height + 2, rows)
-    ui.panel(title, width: :fixed(width), height: :fixed(height), () => ui.canvas((edit frame) => {
-      left = first_shown(focus.x, frame.columns / cell_width, cells.width)
-      top = first_shown(focus.y, frame.rows, cells.height)
-
-      // Just after a room shrinks, the frame still has its earlier size.
-      for y in 0..min(frame.rows, cells.height) {
-        for x in 0..min(frame.columns / cell_width, cells.width) {
-          cell = cells.at(Square { x: left + x, y: top + y })
-          frame.put(x * cell_width, y, fitted(cell.text), cell.style)
-        }
-      }
-    }))
+    room = Extent { width: cells.width, height: cells.height }
+    view = Viewport.around(focus, space_in(columns, rows), room)
+    ui.canvas((edit frame) => draw(edit frame, title, cells, view))
   })
+}
+
+// The squares that fit inside a border of this size.
+fn space_in(columns: Size, rows: Size) -> Extent {
+  Extent { width: max(columns - 2, 0) / cell_width, height: max(rows - 2, 0) }
+}
+
+fn draw(edit frame: tui.Frame, title: Str, cells: Grid<Cell>, view: Viewport) {
+  // A narrow room's border is widened to hold both its title and a mark, as in "╭ Now ▲╮".
+  least_width = if view.is_cut_off() { tui.display_width(title) + 5 } else { 0 }
+  width = min(max(cells.width * cell_width + 2, least_width), frame.columns)
+  draw_border(edit frame, title, width, view)
+  for y in 0..view.size.height {
+    for x in 0..view.size.width {
+      cell = cells.at(Square { x: view.corner.x + x, y: view.corner.y + y })
+      frame.put(1 + x * cell_width, 1 + y, fitted(cell.text), cell.style)
+    }
+  }
+}
+
+// This looks like the border of a `ui.panel`, which has no way to mark its sides.
+fn draw_border(edit frame: tui.Frame, title: Str, width: Int, view: Viewport) {
+  if width < 2 { return }
+
+  (right, bottom) = (width - 1, view.size.height + 1)
+  line = "─".repeat(width - 2)
+  frame.put(0, 0, "╭{line}╮", Style {})
+  for row in 1..bottom {
+    for column in [0, right] { frame.put(column, row, "│", Style {}) }
+  }
+
+  frame.put(0, bottom, "╰{line}╯", Style {})
+
+  title_space = width - if view.hides(:north) { 5 } else { 4 }
+  if title_space > 0 {
+    frame.put(1, 0, " {tui.truncate(title, title_space)} ", Style {})
+  }
+
+  // The marks go in the middle of each side, unless the title is there.
+  mark_column = min(max(width / 2, tui.display_width(title) + 3), right - 1)
+  if view.hides(:north) { frame.put(mark_column, 0, "▲", mark_style) }
+  if view.hides(:east) { frame.put(right, bottom / 2, "▶", mark_style) }
+  if view.hides(:south) { frame.put(mark_column, bottom, "▼", mark_style) }
+  if view.hides(:west) { frame.put(0, bottom / 2, "◀", mark_style) }
 }

@@ -1,8 +1,11 @@
+import ./helpers { marks }
 import ./sample { sketch }
 
 fn drawn(cells: Grid<Cell>, size: (Int, Int), focus: Square = Square { x: 0, y: 0 }) -> Text {
   var session = ui.Session.new(size)
-  session.render((edit provider) => with ui.View = edit provider { show("", cells, focus) }).text()
+  session
+    .render((edit provider) => with ui.View = edit provider { show("Kitchen", cells, focus) })
+    .text()
 }
 
 test "a layout shows its stations, counters, cooks and doors" {
@@ -19,6 +22,21 @@ test "a room that doesn't fit scrolls to the focus" {
   cells = of_layout(sketch(["F.....", "......", "......", ".....X"]))
   screen = drawn(cells, (11, 4), Square { x: 5, y: 3 })
   expect screen.contains("Pas") and not screen.contains("Fri")
+}
+
+test "the border marks just the sides where squares are hidden" {
+  cells = of_layout(sketch([".F.", "S.G", ".P."]))
+  expect drawn(cells, (5, 3), Square { x: 1, y: 1 }) == "╭──▲╮\n◀   ▶\n╰──▼╯"
+  expect marks(drawn(cells, (10, 4))) == "▶▼"
+  expect marks(drawn(cells, (10, 4), Square { x: 2, y: 2 })) == "◀▲"
+  expect marks(drawn(cells, (11, 4))) == "▼" and marks(drawn(cells, (10, 5))) == "▶"
+  expect marks(drawn(cells, (11, 5))) == ""
+}
+
+test "a mark leaves the title whole, however narrow the room" {
+  cells = of_layout(Layout.bare(each(1..12), 9))
+  top = drawn(cells, (30, 5), Square { x: 0, y: 4 }).lines()[0]
+  expect top.starts_with("╭ Kitchen ") and top.contains("▲") and top.trim().ends_with("╮")
 }
 
 test "it can be drawn at any size" {

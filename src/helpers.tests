@@ -21,3 +21,8 @@ pub fn screen_after(keys: Str, view: fn(edit ui.ViewProvider)) -> Text {
   session.advance(1ms)
   session.render(view).text().lines().map(line => line.words().list().join(" ")).join("\n")
 }
+
+// The marks of hidden squares in this text, with all of each kind together.
+pub fn marks(screen: Str) -> Text {
+  ["◀", "▲", "▶", "▼"].map(mark => mark.repeat(screen.count(mark))).join("")
+}

@@ -1,8 +1,8 @@
 import random
 import ./app { Plan }
 import ./grid { Square }
-import ./helpers { one_each, screen_after }
-import ./layout { Station }
+import ./helpers { marks, one_each, screen_after }
+import ./layout { Layout, Station }
 import ./sample { sketch }
 
 fn galley() -> Plan {
@@ -221,6 +221,29 @@ test "the owner's row has her own latest counts, and nobody else's" {
 
 test "there's no verdict until both layouts have served every dish" {
   expect after("{move_fridge}5{each("", "s")}r.....").screen.contains("Replaying: turn 5")
+}
+
+// All floor, but for a Fridge at the top left, with cook 1 beside it, and a Pass at the bottom
+// right.
+fn hall(width: Size = 20, height: Size = 16) -> Layout {
+  var room = Layout.bare(width, height)
+  room.tiles.set(Square { x: 0, y: 0 }, :station(Station { name: "Fridge" }))
+  room.tiles.set(Square { x: 1, y: 0 }, :start(1))
+  room.tiles.set(Square { x: width - 1, y: height - 1 }, :station(Station { name: "Pass" }))
+  room
+}
+
+fn in_hall(dish: Str = "Fridge") -> Plan { Plan { room: hall(), work: one_each([dish]) } }
+
+test "each screen marks where its maps are cut off" {
+  expect marks(after("1", in_hall()).screen) == "▶▼"
+  expect marks(after("2", in_hall()).screen) == "▶"  // Layout has room for 20 rows.
+  expect marks(after("5", in_hall()).screen) == "▶▶▼▼"
+}
+
+test "the layout's map follows its cursor" {
+  screen = after("2{"lj".repeat(30)}", Plan { ..in_hall(), room: hall(20, 25) }).screen
+  expect marks(screen) == "◀▲" and screen.contains("╭ 20 by 25 ─") and screen.contains("Pas│")
 }
 
 test "no keys break a screen of any size, and undo gets the plan back" (seed: u32) {
