@@ -4,8 +4,7 @@ import extra/tui { Style }
 import ./app { App }
 import ./comparisons { Comparison }
 import ./cooks { Tally }
-import ./floor_map
-import ./rush { Rush }
+import ./floor_map { FloorMap }
 import ./widgets
 
 const columns = [
@@ -81,11 +80,11 @@ fn CompareScreen.replay(edit self, edit state: App) {
 fn draw(state: App, comparison: Comparison) {
   before = comparison.before
   after = comparison.after
-  ui.row(height: :fill, () => {
-    kitchen("Before (baseline)", before)
-    kitchen("Now", after)
-  })
-
+  maps = [
+    FloorMap { title: "Before (baseline)", cells: floor_map.of_rush(before) },
+    FloorMap { title: "Now", cells: floor_map.of_rush(after) },
+  ]
+  floor_map.show(maps, after.lead().square)
   floor_map.legend()
   orders = state.plan.work.orders.size.with_noun("order", "orders")
   ui.panel("The same {orders}, with every cook on autopilot", () => {
@@ -103,10 +102,6 @@ fn draw(state: App, comparison: Comparison) {
   })
 
   ui.text(verdict(comparison), style: Style { bold: true })
-}
-
-fn kitchen(title: Str, state: Rush) {
-  floor_map.show(title, floor_map.of_rush(state), state.lead().square)
 }
 
 fn row(title: Text, before: Tally?, after: Tally?) -> List<Text> {

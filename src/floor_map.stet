@@ -135,13 +135,36 @@ fn fitted(text: Str) -> Text {
   kept + " ".repeat(cell_width - tui.display_width(kept))
 }
 
-// Draws the cells in a border. If they don't all fit, it shows those around `focus`.
-pub fn show(title: Str, cells: Grid<Cell>, focus: Square) {
+pub data FloorMap { title: Text, cells: Grid<Cell> }
+
+fn FloorMap.room(self) -> Extent { Extent { width: @cells.width, height: @cells.height } }
+
+// Draws the maps side by side. If they don't fit, they show the squares around `focus`. All have
+// the same square at their top left, except that a smaller room's map stops at its own walls.
+pub fn show(maps: [FloorMap], focus: Square) {
   ui.with_size((columns, rows) => {
-    room = Extent { width: cells.width, height: cells.height }
-    view = Viewport.around(focus, space_in(columns, rows), room)
-    ui.canvas((edit frame) => draw(edit frame, title, cells, view))
+    // An odd column is left over, or else one map could reach the right wall before another.
+    share = columns / maps.size
+    space = space_in(share, rows)
+    view = Viewport.around(focus, space, outline(maps))
+    ui.row(
+      () => for map in maps {
+        own_view = Viewport.new(view.corner, space, map.room())
+        ui.canvas(width: :fixed(share), (edit frame) => draw(edit frame, map, own_view))
+      }
+    )
   })
+}
+
+// The smallest room that would hold any of these.
+fn outline(maps: [FloorMap]) -> Extent {
+  var room = Extent { width: 0, height: 0 }
+  for map in maps {
+    room.width = max(room.width, map.cells.width)
+    room.height = max(room.height, map.cells.height)
+  }
+
+  room
 }
 
 // The squares that fit inside a border of this size.
@@ -149,14 +172,14 @@ fn space_in(columns: Size, rows: Size) -> Extent {
   Extent { width: max(columns - 2, 0) / cell_width, height: max(rows - 2, 0) }
 }
 
-fn draw(edit frame: tui.Frame, title: Str, cells: Grid<Cell>, view: Viewport) {
+fn draw(edit frame: tui.Frame, map: FloorMap, view: Viewport) {
   // A narrow room's border is widened to hold both its title and a mark, as in "╭ Now ▲╮".
-  least_width = if view.is_cut_off() { tui.display_width(title) + 5 } else { 0 }
-  width = min(max(cells.width * cell_width + 2, least_width), frame.columns)
-  draw_border(edit frame, title, width, view)
+  least_width = if view.is_cut_off() { tui.display_width(map.title) + 5 } else { 0 }
+  width = min(max(map.cells.width * cell_width + 2, least_width), frame.columns)
+  draw_border(edit frame, map.title, width, view)
   for y in 0..view.size.height {
     for x in 0..view.size.width {
-      cell = cells.at(Square { x: view.corner.x + x, y: view.corner.y + y })
+      cell = map.cells.at(Square { x: view.corner.x + x, y: view.corner.y + y })
       frame.put(1 + x * cell_width, 1 + y, fitted(cell.text), cell.style)
     }
   }

@@ -2,7 +2,7 @@
 import extra/term_ui as ui
 import extra/tui { Style }
 import ./app { App }
-import ./floor_map { Cell }
+import ./floor_map { Cell, FloorMap }
 import ./grid { Square }
 import ./jobs
 import ./layout { Station, Tile }
@@ -80,7 +80,7 @@ fn LayoutScreen.draw(self, state: App) {
   cells.set(@cursor, Cell { text, style: Style { color: :yellow, reverse: true, bold: true } })
 
   ui.row(height: :fill, gap: 1, () => {
-    floor_map.show("{cells.width} by {cells.height}", cells, @cursor)
+    floor_map.show([FloorMap { title: "{cells.width} by {cells.height}", cells }], @cursor)
     ui.column(width: :fixed(32), gap: 1, padding: (0, 1), () => {
       ui.text(describe(tile), style: Style { bold: true })
       ui.text(

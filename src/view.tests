@@ -246,6 +246,17 @@ test "the layout's map follows its cursor" {
   expect marks(screen) == "◀▲" and screen.contains("╭ 20 by 25 ─") and screen.contains("Pas│")
 }
 
+test "both of the comparison's maps follow the cook in the current layout" {
+  var plan = Plan { ..in_hall("Pass"), baseline: hall() }
+  plan.room.exchange(Square { x: 0, y: 0 }, Square { x: 19, y: 15 })
+  expect marks(after("5", plan).screen) == "▶▶▼▼" and marks(after("5s", plan).screen) == "◀◀▲▲"
+}
+
+test "a smaller room's map stops at its own walls" {
+  screen = after("5", Plan { ..in_hall("Pass"), baseline: hall(5, 4) }).screen
+  expect marks(screen) == "◀▲" and screen.count("Fri") == 1 and screen.count("Pas") == 2
+}
+
 test "no keys break a screen of any size, and undo gets the plan back" (seed: u32) {
   var rng = random.new(seed), state = App.new(galley())
   var view = View.new(state), session = ui.Session.new((80, 24))

@@ -3,7 +3,7 @@ import extra/term_ui as ui
 import extra/tui { Run, Style }
 import ./app { App }
 import ./cooks { Cook, Tally }
-import ./floor_map
+import ./floor_map { FloorMap }
 import ./rush { Rush }
 import ./walks { Walk }
 import ./widgets
@@ -66,7 +66,8 @@ fn kitchen(walk: Walk) {
     []
   }
 
-  floor_map.show("Kitchen", floor_map.of_rush(state, goals), state.lead().square)
+  map = FloorMap { title: "Kitchen", cells: floor_map.of_rush(state, goals) }
+  floor_map.show([map], state.lead().square)
 }
 
 fn ticket(walk: Walk) {
