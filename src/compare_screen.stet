@@ -5,6 +5,7 @@ import ./app { App }
 import ./comparisons { Comparison }
 import ./cooks { Tally }
 import ./floor_map { FloorMap }
+import ./viewports { Scroll }
 import ./widgets
 
 const columns = [
@@ -28,9 +29,12 @@ pub type CompareScreen { pace: Pace? = :skipping }
 
 pub fn CompareScreen.new() -> CompareScreen { CompareScreen {} }
 
-pub fn CompareScreen.show(edit self, edit state: App) {
+pub fn CompareScreen.show(edit self, edit state: App, edit scroll: Scroll) {
   match state.comparison {
-    :ready(comparison) => draw(state, comparison)
+    :ready(comparison) => {
+      kitchens(comparison, edit scroll)
+      results(state, comparison)
+    }
     :not_ready(reason) => {
       if state.walk is :ready(_) {
         ui.text("The baseline can't cook these orders. {reason.message()}", style: widgets.bad)
@@ -41,23 +45,31 @@ pub fn CompareScreen.show(edit self, edit state: App) {
     }
   }
 
-  @replay(edit state)
-  if ui.is_pressed(:char('b'), help: "baseline") {
+  @replay(edit state, edit scroll)
+
+  // These work during a replay too, but then 80 columns have no room to name them.
+  (baseline_help, swap_help) = if is_replaying(state) { ("", "") } else { ("baseline", "swap") }
+  if ui.is_pressed(:char('b'), help: baseline_help) {
     state.change((edit plan) => plan.baseline = plan.room)
   }
 
-  if ui.is_pressed(:char('s'), help: "swap") and state.plan.baseline is some(baseline) {
+  if ui.is_pressed(:char('s'), help: swap_help) and state.plan.baseline is some(baseline) {
     state.set_plan(app.Plan { ..state.plan, room: baseline, baseline: state.plan.room })
   }
 }
 
-fn CompareScreen.replay(edit self, edit state: App) {
+fn is_replaying(state: App) -> Bool {
+  state.comparison is :ready(comparison) and not comparison.is_over()
+}
+
+fn CompareScreen.replay(edit self, edit state: App, edit scroll: Scroll) {
   if ui.is_pressed(:char('r'), help: "replay") {
     state.restart_comparison()
     @pace = :watching
+    scroll = :following
   }
 
-  if not (state.comparison is :ready(comparison) and not comparison.is_over()) {
+  if not is_replaying(state) {
     @pace = :skipping
     return
   }
@@ -77,15 +89,19 @@ fn CompareScreen.replay(edit self, edit state: App) {
   }
 }
 
-fn draw(state: App, comparison: Comparison) {
+fn kitchens(comparison: Comparison, edit scroll: Scroll) {
+  maps = [
+    FloorMap { title: "Before (baseline)", cells: floor_map.of_rush(comparison.before) },
+    FloorMap { title: "Now", cells: floor_map.of_rush(comparison.after) },
+  ]
+  shown = floor_map.show(maps, comparison.after.lead().square, scroll)
+  floor_map.legend()
+  if widgets.pressed_direction() is some(side) { scroll = scroll.toward(side, shown) }
+}
+
+fn results(state: App, comparison: Comparison) {
   before = comparison.before
   after = comparison.after
-  maps = [
-    FloorMap { title: "Before (baseline)", cells: floor_map.of_rush(before) },
-    FloorMap { title: "Now", cells: floor_map.of_rush(after) },
-  ]
-  floor_map.show(maps, after.lead().square)
-  floor_map.legend()
   orders = state.plan.work.orders.size.with_noun("order", "orders")
   ui.panel("The same {orders}, with every cook on autopilot", () => {
     widgets.table_head(columns)

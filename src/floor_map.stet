@@ -5,7 +5,7 @@ import extra/tui { Style }
 import ./grid { Direction, Grid, Square }
 import ./layout { CookNumber, Layout, Tile }
 import ./rush { Rush, Wear }
-import ./viewports { Extent, Viewport }
+import ./viewports { Extent, Scroll, Viewport }
 
 // A square is three columns wide, which leaves room for the start of a station's name.
 const cell_width = 3
@@ -139,14 +139,16 @@ pub data FloorMap { title: Text, cells: Grid<Cell> }
 
 fn FloorMap.room(self) -> Extent { Extent { width: @cells.width, height: @cells.height } }
 
-// Draws the maps side by side. If they don't fit, they show the squares around `focus`. All have
-// the same square at their top left, except that a smaller room's map stops at its own walls.
-pub fn show(maps: [FloorMap], focus: Square) {
+// Draws the maps side by side, and returns the view that they share. All have the same square at
+// their top left, except that a smaller room's map stops at its own walls.
+pub fn show(maps: [FloorMap], focus: Square, scroll: Scroll) -> Viewport {
+  room = outline(maps)
+  var view = scroll.view(focus, space_in(0, 0), room)
   ui.with_size((columns, rows) => {
     // An odd column is left over, or else one map could reach the right wall before another.
     share = columns / maps.size
     space = space_in(share, rows)
-    view = Viewport.around(focus, space, outline(maps))
+    view = scroll.view(focus, space, room)
     ui.row(
       () => for map in maps {
         own_view = Viewport.new(view.corner, space, map.room())
@@ -154,6 +156,8 @@ pub fn show(maps: [FloorMap], focus: Square) {
       }
     )
   })
+
+  view
 }
 
 // The smallest room that would hold any of these.

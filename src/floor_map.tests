@@ -4,7 +4,9 @@ import ./sample { sketch }
 fn drawn(cells: Grid<Cell>, size: (Int, Int), focus: Square = Square { x: 0, y: 0 }) -> Text {
   map = FloorMap { title: "Kitchen", cells }
   var session = ui.Session.new(size)
-  session.render((edit provider) => with ui.View = edit provider { show([map], focus) }).text()
+  session
+    .render((edit provider) => with ui.View = edit provider { _ = show([map], focus, :following) })
+    .text()
 }
 
 test "a layout shows its stations, counters, cooks and doors" {

@@ -80,7 +80,8 @@ fn LayoutScreen.draw(self, state: App) {
   cells.set(@cursor, Cell { text, style: Style { color: :yellow, reverse: true, bold: true } })
 
   ui.row(height: :fill, gap: 1, () => {
-    floor_map.show([FloorMap { title: "{cells.width} by {cells.height}", cells }], @cursor)
+    map = FloorMap { title: "{cells.width} by {cells.height}", cells }
+    _ = floor_map.show([map], @cursor, :following)
     ui.column(width: :fixed(32), gap: 1, padding: (0, 1), () => {
       ui.text(describe(tile), style: Style { bold: true })
       ui.text(

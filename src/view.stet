@@ -6,6 +6,7 @@ import ./compare_screen { CompareScreen }
 import ./layout_screen { LayoutScreen }
 import ./orders_screen { OrdersScreen }
 import ./recipes_screen { RecipesScreen }
+import ./viewports { Scroll }
 import ./walk_screen
 import ./widgets
 
@@ -23,6 +24,8 @@ pub type View {
   recipes: RecipesScreen,
   orders: OrdersScreen,
   compare: CompareScreen,
+  // For the maps of the screen that's showing.
+  scroll: Scroll = :following,
 }
 
 // A plan that can't be walked yet opens at its layout.
@@ -43,7 +46,7 @@ pub fn View.show(edit self, edit state: App) {
     :layout => @layout.show(edit state)
     :recipes => @recipes.show(edit state)
     :orders => @orders.show(edit state)
-    :compare => @compare.show(edit state)
+    :compare => @compare.show(edit state, edit @scroll)
   })
 
   if @tab is not :walk {
@@ -59,7 +62,10 @@ fn View.tabs(edit self) {
   ui.row(() => {
     for tab in Tab.all {
       ui.label(" {tab.key} {tab.title} ", style: Style { reverse: tab == @tab, bold: tab == @tab })
-      if ui.is_pressed(:char(tab.key)) { (@tab, @compare) = (tab, CompareScreen.new()) }
+      if ui.is_pressed(:char(tab.key)) {
+        if tab != @tab { @scroll = :following }
+        (@tab, @compare) = (tab, CompareScreen.new())
+      }
     }
 
     ui.label("Walk the Dinner Rush", style: ui.theme().muted, align: :right, width: :fill)

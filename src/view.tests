@@ -60,6 +60,7 @@ test "the layout says what would stop the rush" {
 }
 
 const up = "\x1b[A"
+const down = "\x1b[B"
 const right = "\x1b[C"
 const left = "\x1b[D"
 const erase_line = "\x15"
@@ -255,6 +256,31 @@ test "both of the comparison's maps follow the cook in the current layout" {
 test "a smaller room's map stops at its own walls" {
   screen = after("5", Plan { ..in_hall("Pass"), baseline: hall(5, 4) }).screen
   expect marks(screen) == "◀▲" and screen.count("Fri") == 1 and screen.count("Pas") == 2
+}
+
+test "the comparison's maps scroll together, and presses at a wall aren't stored up" {
+  (west, south, north, east) = each((left, down, up, right), ("h", "j", "k", "l"))
+  expect after("5", in_hall()).screen.count("Fri") == 2
+
+  far = "5{east.repeat(30)}{south.repeat(30)}"
+  corner = after(far, in_hall()).screen
+  expect corner.count("Pas") == 2 and marks(corner) == "◀◀▲▲"
+
+  back = after("{far}{west}", in_hall()).screen
+  expect not back.contains("Pas") and marks(back) == "◀◀▲▲▶▶"
+  expect marks(after("{far}{north}", in_hall()).screen) == "◀◀▲▲▼▼"
+}
+
+test "the comparison follows again after r or another screen, and not before" {
+  expect after("5l{each("r", "25", "15")}", in_hall()).screen.count("Fri") == 2
+  expect not after("5l{each("5", "b", "bs", "bu")}", in_hall()).screen.contains("Fri")
+}
+
+test "during a replay, scrolling starts from what's shown and then stays put" {
+  expect marks(after("5r{".".repeat(31)}h", in_hall("Pass")).screen) == "◀◀▲▲▶▶"
+
+  ended = after("5rl\r", in_hall("Pass")).screen
+  expect marks(ended) == "◀◀▶▶▼▼" and ended.contains("All 32 32 0")
 }
 
 test "no keys break a screen of any size, and undo gets the plan back" (seed: u32) {

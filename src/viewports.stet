@@ -24,8 +24,12 @@ spec fn distance_past(view: Viewport, side: Direction, square: Square) -> Int {
   }
 }
 
-spec fn is_in_view(view: Viewport, square: Square) -> Bool {
-  every side: Direction { distance_past(view, side, square) == 0 }
+// This is 0 just if the square is in view.
+spec fn distance_from(view: Viewport, square: Square) -> Int {
+  distance_past(view, :north, square)
+    + distance_past(view, :east, square)
+    + distance_past(view, :south, square)
+    + distance_past(view, :west, square)
 }
 
 // As much of the room as fits in `space`, from as near to `corner` as its walls allow.
@@ -37,9 +41,9 @@ pub fn Viewport.new(corner: Square, space: Extent, room: Extent) -> Viewport {
 }
 
 // Keeps `focus` near the middle.
-pub fn Viewport.around(focus: Square, space: Extent, room: Extent) -> Viewport {
+fn Viewport.around(focus: Square, space: Extent, room: Extent) -> Viewport {
   claim if is_inside(room, focus) and space.width > 0 and space.height > 0 {
-    is_in_view(result, focus)
+    distance_from(result, focus) == 0
   }
 
   Viewport.new(Square { x: focus.x - space.width / 2, y: focus.y - space.height / 2 }, space, room)
@@ -66,3 +70,37 @@ pub fn Viewport.hides(self, side: Direction) -> Bool {
 }
 
 pub fn Viewport.is_cut_off(self) -> Bool { @size != @room }
+
+// Where the owner has put a map's corner, unless it's still following its focus.
+pub type Scroll = following | held_at(Square)
+
+pub fn Scroll.view(self, focus: Square, space: Extent, room: Extent) -> Viewport {
+  match self {
+    :following => Viewport.around(focus, space, room)
+    :held_at(corner) => Viewport.new(corner, space, room)
+  }
+}
+
+// One square on from what's shown. At a wall, nothing changes.
+pub fn Scroll.toward(self, side: Direction, shown: Viewport) -> Scroll {
+  if shown.hides(side) { :held_at(shown.corner.toward(side)) } else { self }
+}
+
+// Each scroll toward a hidden square brings it one nearer, so every square can be brought into
+// view.
+pub proof fn scrolling_reaches(
+  square: Square,
+  side: Direction,
+  scroll: Scroll,
+  focus: Square,
+  space: Extent,
+  room: Extent,
+) {
+  require is_inside(room, square), space.width > 0, space.height > 0
+
+  spec before = scroll.view(focus, space, room)
+  spec after = scroll.toward(side, before).view(focus, space, room)
+  claim if distance_past(before, side, square) > 0 {
+    distance_from(after, square) == distance_from(before, square) - 1
+  }
+}

@@ -67,7 +67,7 @@ fn kitchen(walk: Walk) {
   }
 
   map = FloorMap { title: "Kitchen", cells: floor_map.of_rush(state, goals) }
-  floor_map.show([map], state.lead().square)
+  _ = floor_map.show([map], state.lead().square, :following)
 }
 
 fn ticket(walk: Walk) {
