@@ -42,7 +42,7 @@ pub fn View.new(state: App) -> View {
 pub fn View.show(edit self, edit state: App) {
   @tabs()
   ui.component(@tab.name, () => match @tab {
-    :walk => walk_screen.show(edit state)
+    :walk => walk_screen.show(edit state, edit @scroll)
     :layout => @layout.show(edit state)
     :recipes => @recipes.show(edit state)
     :orders => @orders.show(edit state)

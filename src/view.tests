@@ -283,6 +283,30 @@ test "during a replay, scrolling starts from what's shown and then stays put" {
   expect marks(ended) == "◀◀▶▶▼▼" and ended.contains("All 32 32 0")
 }
 
+const to_far_corner = "L".repeat(30) + "J".repeat(30)
+
+test "the capitals scroll the walk's map, which plays no turn and chooses no baseline" {
+  typed = after(to_far_corner, in_hall())
+  expect typed.screen.contains("Pas") and marks(typed.screen) == "◀▲"
+  expect typed.screen.contains("After turn 0") and typed.plan == in_hall()
+  expect marks(after("{to_far_corner}H", in_hall()).screen) == "◀▲▶"
+  expect marks(after("{to_far_corner}K", in_hall()).screen) == "◀▲▼"
+
+  waited = after("{to_far_corner}.", in_hall()).screen
+  expect waited.contains("Fri(1)") and waited.contains("All 0 1 0")
+}
+
+test "the walk follows again after a turn, one taken back, a restart or another screen" {
+  (first, then) =
+    each(("", "l"), ("", " "), ("", "a"), (".", "\x7f"), ("", "r"), ("", "21"), ("", "5"))
+  expect after("{first}{to_far_corner}{then}", in_hall()) == after("{first}{then}", in_hall())
+}
+
+test "a key that plays no turn leaves the walk's map where it is" {
+  (first, then) = each(("", "k"), ("", "\x7f"), ("", "1"), (" ", "."))
+  expect marks(after("{first}{to_far_corner}{then}", in_hall()).screen) == "◀▲"
+}
+
 test "no keys break a screen of any size, and undo gets the plan back" (seed: u32) {
   var rng = random.new(seed), state = App.new(galley())
   var view = View.new(state), session = ui.Session.new((80, 24))

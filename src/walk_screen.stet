@@ -4,7 +4,9 @@ import extra/tui { Run, Style }
 import ./app { App }
 import ./cooks { Cook, Tally }
 import ./floor_map { FloorMap }
+import ./grid { Direction }
 import ./rush { Rush }
+import ./viewports { Scroll }
 import ./walks { Walk }
 import ./widgets
 
@@ -17,7 +19,7 @@ const crew_columns = [
   ui.TableColumn { title: "Work", width: :fixed(7), align: :right },
 ]
 
-pub fn show(edit state: App) {
+pub fn show(edit state: App, edit scroll: Scroll) {
   walk = match state.walk {
     :ready(ready) => ready
     :not_ready(reason) => {
@@ -27,16 +29,21 @@ pub fn show(edit state: App) {
   }
 
   ui.row(height: :fill, gap: 1, () => {
-    kitchen(walk)
+    kitchen(walk, edit scroll)
     ui.column(width: :fixed(32), padding: (0, 1), () => ticket(walk))
   })
 
   floor_map.legend()
   crew(walk.state)
-  handle_keys(edit state)
+  handle_keys(edit state, edit scroll)
 }
 
-fn handle_keys(edit state: App) {
+fn turn_of(state: App) -> Size? {
+  if state.walk is :ready(walk) { walk.state.turn } else { none }
+}
+
+fn handle_keys(edit state: App, edit scroll: Scroll) {
+  turn = turn_of(state)
   if widgets.pressed_direction() is some(direction)
       and state.walk is :ready(walk)
       and walk.move_toward(direction) is some(move) {
@@ -55,10 +62,22 @@ fn handle_keys(edit state: App) {
     state.rewind(walk.state.turn - 1)
   }
 
-  if ui.is_pressed(:char('r'), help: "restart") { state.rewind(0) }
+  if ui.is_pressed(:char('r'), help: "restart") {
+    state.rewind(0)
+    scroll = :following
+  }
+
+  if turn_of(state) != turn { scroll = :following }
 }
 
-fn kitchen(walk: Walk) {
+table scroll_key(side: Direction) -> Char {
+  :north => 'K'
+  :east  => 'L'
+  :south => 'J'
+  :west  => 'H'
+}
+
+fn kitchen(walk: Walk, edit scroll: Scroll) {
   state = walk.state
   goals = if walk.owner() is some(cook) {
     state.room.work_squares(state.room.stations_named(cook.task().stage.station))
@@ -67,7 +86,10 @@ fn kitchen(walk: Walk) {
   }
 
   map = FloorMap { title: "Kitchen", cells: floor_map.of_rush(state, goals) }
-  _ = floor_map.show([map], state.lead().square, :following)
+  shown = floor_map.show([map], state.lead().square, scroll)
+  for side in Direction.all {
+    if ui.is_pressed(:char(scroll_key(side))) { scroll = scroll.toward(side, shown) }
+  }
 }
 
 fn ticket(walk: Walk) {

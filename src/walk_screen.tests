@@ -3,8 +3,10 @@ import ./helpers { one_each, screen_after }
 import ./sample { sketch }
 
 fn played(keys: Str, plan: Plan) -> Text {
-  var state = App.new(plan)
-  screen_after(keys, (edit provider) => with ui.View = edit provider { show(edit state) })
+  var state = App.new(plan), scroll = Scroll.following
+  screen_after(keys, (edit provider) => with ui.View = edit provider {
+    show(edit state, edit scroll)
+  })
 }
 
 fn after(keys: Str, dishes: [Str] = ["Fridge, Pass*2", "Oven*9"]) -> Text {
