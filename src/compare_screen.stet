@@ -5,7 +5,7 @@ import ./app { App }
 import ./comparisons { Comparison }
 import ./cooks { Tally }
 import ./floor_map { FloorMap }
-import ./viewports { Scroll }
+import ./viewports { Scroll, Viewport }
 import ./widgets
 
 const columns = [
@@ -29,10 +29,12 @@ pub type CompareScreen { pace: Pace? = :skipping }
 
 pub fn CompareScreen.new() -> CompareScreen { CompareScreen {} }
 
-pub fn CompareScreen.show(edit self, edit state: App, edit scroll: Scroll) {
+// Returns whether either map is cut off.
+pub fn CompareScreen.show(edit self, edit state: App, edit scroll: Scroll) -> Bool {
+  var is_cut_off = false
   match state.comparison {
     :ready(comparison) => {
-      kitchens(comparison, edit scroll)
+      is_cut_off = kitchens(comparison, edit scroll).is_cut_off()
       results(state, comparison)
     }
     :not_ready(reason) => {
@@ -56,6 +58,8 @@ pub fn CompareScreen.show(edit self, edit state: App, edit scroll: Scroll) {
   if ui.is_pressed(:char('s'), help: swap_help) and state.plan.baseline is some(baseline) {
     state.set_plan(app.Plan { ..state.plan, room: baseline, baseline: state.plan.room })
   }
+
+  is_cut_off
 }
 
 fn is_replaying(state: App) -> Bool {
@@ -89,7 +93,7 @@ fn CompareScreen.replay(edit self, edit state: App, edit scroll: Scroll) {
   }
 }
 
-fn kitchens(comparison: Comparison, edit scroll: Scroll) {
+fn kitchens(comparison: Comparison, edit scroll: Scroll) -> Viewport {
   maps = [
     FloorMap { title: "Before (baseline)", cells: floor_map.of_rush(comparison.before) },
     FloorMap { title: "Now", cells: floor_map.of_rush(comparison.after) },
@@ -97,6 +101,7 @@ fn kitchens(comparison: Comparison, edit scroll: Scroll) {
   shown = floor_map.show(maps, comparison.after.lead().square, scroll)
   floor_map.legend()
   if widgets.pressed_direction() is some(side) { scroll = scroll.toward(side, shown) }
+  shown
 }
 
 fn results(state: App, comparison: Comparison) {

@@ -1,6 +1,6 @@
 // The tabs around the screens, and the keys that work on all of them.
 import extra/term_ui as ui
-import extra/tui { Style }
+import extra/tui { Run, Style }
 import ./app { App }
 import ./compare_screen { CompareScreen }
 import ./layout_screen { LayoutScreen }
@@ -41,12 +41,13 @@ pub fn View.new(state: App) -> View {
 
 pub fn View.show(edit self, edit state: App) {
   @tabs()
+  var scroll_keys: Text? = none
   ui.component(@tab.name, () => match @tab {
-    :walk => walk_screen.show(edit state, edit @scroll)
+    :walk => if walk_screen.show(edit state, edit @scroll) { scroll_keys = "HJKL" }
     :layout => @layout.show(edit state)
     :recipes => @recipes.show(edit state)
     :orders => @orders.show(edit state)
-    :compare => @compare.show(edit state, edit @scroll)
+    :compare => if @compare.show(edit state, edit @scroll) { scroll_keys = "arrows" }
   })
 
   if @tab is not :walk {
@@ -55,7 +56,21 @@ pub fn View.show(edit self, edit state: App) {
   }
 
   if ui.is_pressed(:char('q'), help: "quit") { ui.quit() }
-  ui.key_help()
+  key_line(scroll_keys)
+}
+
+// `ui.key_help` would name the four scrolling keys one by one, which doesn't fit 80 columns.
+fn key_line(scroll_keys: Text?) {
+  ui.row(gap: 2, () => {
+    if scroll_keys is some(keys) {
+      ui.styled_text(
+        [Run { text: "{keys} " }, Run { text: "scroll", style: ui.theme().muted }],
+        wraps: false,
+      )
+    }
+
+    ui.column(width: :fill, () => ui.key_help())
+  })
 }
 
 fn View.tabs(edit self) {

@@ -307,11 +307,33 @@ test "a key that plays no turn leaves the walk's map where it is" {
   expect marks(after("{first}{to_far_corner}{then}", in_hall()).screen) == "◀▲"
 }
 
+fn last_line(keys: Str, plan: Plan) -> Text {
+  after(keys, plan).screen.lines().last() else panic("a screen has lines")
+}
+
+test "while a map is cut off, the keys that scroll it are named, on one line of 80 columns" {
+  expect last_line("1", in_hall())
+    == "HJKL scroll space work . wait a auto-step backspace back r restart q quit"
+  expect last_line("5", Plan { ..galley(), baseline: hall() })
+    == "arrows scroll r replay b baseline s swap u undo edit q quit"
+  expect last_line("5r", in_hall())
+    == "arrows scroll r replay space pause . step enter skip u undo edit q quit"
+  expect not last_line("2", in_hall()).contains("scroll")
+}
+
+test "the sample cafe fits, so it has no marks and scrolling changes nothing" {
+  cafe = Plan { room: sample.cafe(), work: sample.dinner() }
+  (setup, keys) = each(("1", "LJ"), ("5", "lj"), ("5r.", "lj"), ("2", ""))
+  typed = after(setup, cafe)
+  expect marks(typed.screen) == "" and not typed.screen.contains("scroll")
+  expect after("{setup}{keys}", cafe) == typed
+}
+
 test "no keys break a screen of any size, and undo gets the plan back" (seed: u32) {
   var rng = random.new(seed), state = App.new(galley())
   var view = View.new(state), session = ui.Session.new((80, 24))
-  keys = "12345hjklsdcxaubr.[]-+ \r\r\x1b\x7f".char_list().map(key => "{key}")
-    + [up, left, right, "Tea: Pass\r"].map(key => "{key}")
+  keys = "12345hjklHJKLsdcxaubr.[]-+ \r\r\x1b\x7f".char_list().map(key => "{key}")
+    + [up, down, left, right, "Tea: Pass\r"].map(key => "{key}")
   for _ in 0..100 {
     session.send_keys(keys[rng.below(keys.size)])
     session.advance(100ms)

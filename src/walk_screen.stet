@@ -6,7 +6,7 @@ import ./cooks { Cook, Tally }
 import ./floor_map { FloorMap }
 import ./grid { Direction }
 import ./rush { Rush }
-import ./viewports { Scroll }
+import ./viewports { Scroll, Viewport }
 import ./walks { Walk }
 import ./widgets
 
@@ -19,23 +19,27 @@ const crew_columns = [
   ui.TableColumn { title: "Work", width: :fixed(7), align: :right },
 ]
 
-pub fn show(edit state: App, edit scroll: Scroll) {
+// Returns whether the map is cut off.
+pub fn show(edit state: App, edit scroll: Scroll) -> Bool {
   walk = match state.walk {
     :ready(ready) => ready
     :not_ready(reason) => {
       ui.text("The rush can't start. {reason.message()}", style: widgets.bad)
-      return ui.spacer()
+      ui.spacer()
+      return false
     }
   }
 
+  var is_cut_off = false
   ui.row(height: :fill, gap: 1, () => {
-    kitchen(walk, edit scroll)
+    is_cut_off = kitchen(walk, edit scroll).is_cut_off()
     ui.column(width: :fixed(32), padding: (0, 1), () => ticket(walk))
   })
 
   floor_map.legend()
   crew(walk.state)
   handle_keys(edit state, edit scroll)
+  is_cut_off
 }
 
 fn turn_of(state: App) -> Size? {
@@ -77,7 +81,7 @@ table scroll_key(side: Direction) -> Char {
   :west  => 'H'
 }
 
-fn kitchen(walk: Walk, edit scroll: Scroll) {
+fn kitchen(walk: Walk, edit scroll: Scroll) -> Viewport {
   state = walk.state
   goals = if walk.owner() is some(cook) {
     state.room.work_squares(state.room.stations_named(cook.task().stage.station))
@@ -90,6 +94,8 @@ fn kitchen(walk: Walk, edit scroll: Scroll) {
   for side in Direction.all {
     if ui.is_pressed(:char(scroll_key(side))) { scroll = scroll.toward(side, shown) }
   }
+
+  shown
 }
 
 fn ticket(walk: Walk) {

@@ -5,7 +5,7 @@ import ./sample { sketch }
 fn played(keys: Str, plan: Plan) -> Text {
   var state = App.new(plan), scroll = Scroll.following
   screen_after(keys, (edit provider) => with ui.View = edit provider {
-    show(edit state, edit scroll)
+    _ = show(edit state, edit scroll)
   })
 }
 
