@@ -71,5 +71,10 @@ fn main() {
   play([("5", "Now: 2 fewer steps")])
 
   io.save("plan.json", hotel())
-  play([("aaa", "After turn 3"), ("5", "The layouts are the same.")])
+  play([
+    ("aaa", "After turn 3"),
+    ("L".repeat(40) + "J".repeat(30), "S7"),
+    ("5", "The layouts are the same."),
+    ("l".repeat(40) + "k".repeat(30) + "jjj", "S3"),
+  ])
 }
