@@ -24,7 +24,8 @@ The owner has settled these:
 
 The maps:
 - A map's border has ◀, ▲, ▶ or ▼ on just the sides where squares are hidden, clear of its title.
-  The line of keys then names the keys that scroll, and fits 80 columns.
+  The line of keys then names the keys that scroll, and fits 80 columns. To fit, Compare's leaves
+  out b and s during a replay, though they still work. Layout has no scrolling keys to name.
 - Walk's map follows the lowest number who's still in the kitchen, and both of Compare's follow that
   cook in Now. Layout's always follows its cursor.
 - Compare's maps have the same square at their top left, except that a smaller room's stops at its

@@ -13,13 +13,17 @@ screen, and q quits.
 
 | Screen | Keys |
 |-|-|
-| 1 Walk | Arrows or h, j, k, l walk cook (1). Space works from a ◆, and . waits. a makes the move that a colleague would, Backspace takes a turn back, and r restarts. |
+| 1 Walk | Arrows or h, j, k, l walk cook (1). Space works from a ◆, and . waits. a makes the move that a colleague would, Backspace takes a turn back, and r restarts. H, J, K, L scroll the map. |
 | 2 Layout | Enter picks a thing up and puts it down. s adds a station, d gives it an oven door, c adds a cook, Space a counter, and x clears. [ ] - + move the walls. |
 | 3 Recipes | a adds one, such as `Toast: Fridge, Grill*3, Pass`, where the grill takes three turns. Enter edits, and x removes. |
 | 4 Orders | a adds one, Left and Right choose its dish, c its cook, and [ ] its place. x removes it. |
-| 5 Compare | r replays both layouts side by side. b makes the current one the baseline, and s swaps the two. |
+| 5 Compare | r replays both layouts side by side. b makes the current one the baseline, and s swaps the two. Arrows or h, j, k, l scroll both maps. |
 
 On screens 2 to 5, u undoes an edit. Page Up and Page Down scroll a crew of more than four.
+
+A map that doesn't fit has ◀, ▲, ▶ or ▼ on each side where squares are hidden. It follows a cook
+until you scroll it, and again after r, another screen or a turn of your walk. In Layout it follows
+the cursor.
 
 To try it, open the sample, press 2, and carry the fridge from the right wall to the counter three
 squares left of Prep. Then press 5:
@@ -47,19 +51,22 @@ Proved, for any moves in any kitchen:
   open door.
 - A station serves one cook at a time. An oven's door is open during the work and for two turns
   after, and a square is clear only once every door onto it has shut.
+- In no turn does a cook work on a square that an open oven door covers.
 - A task that's begun goes on, and a legal step or turn of work never becomes a wait.
 - Cooks move in order of their numbers. Only a lower number squeezes past a higher one, after a
   wait, and never past a cook who's in the middle of a task.
 - Each turn of each cook is counted once: as a step if they moved, as work if their dish advanced,
   and otherwise as a wait.
-- A colleague heads along a shortest open route to a free station, or else to one that's in use.
-  Only with no open route to either do they head along the shortest route that an empty kitchen
-  would have, and so queue at what's in the way. In a tie they prefer a clear square, and then
-  north, east, south, west.
+- A colleague heads along a shortest open route to a square from which they could begin now, or else
+  to any square at their station. Only with no open route to either do they head along the shortest
+  route that an empty kitchen would have, and so queue at what's in the way. In a tie they prefer a
+  clear square, and then north, east, south, west.
 - In a walk, your moves go to cook 1 alone. Every other move, and every move in a comparison, is
   chosen as a colleague's.
 - The walk and the comparison are always of the current layouts and orders, after an undo too, and
   both sides of a comparison have identical tasks. An edit or an undo restarts the walk.
+- A map's view is always within its room. If there's space to show a square at all, each scroll
+  toward a hidden one brings it one square nearer.
 
 Where the proofs stop:
 - They take as given which squares are floor, where a station and its door are, which way each
@@ -70,6 +77,9 @@ Where the proofs stop:
 - They end at each cook's counts. The totals, the worn paths, your own row in Compare and the rest
   of the screens are only tested. So are which move a key makes, editing, choosing the baseline,
   taking turns back and saving.
+- For scrolling they cover which squares a view holds. Drawing those and the marks, keeping
+  Compare's two maps together, going back to following, and that scrolling leaves the plan and the
+  counts alone are only tested.
 
 The tests play drawn kitchens beside a plain version of the rules, in src/plain_rush.tests. They try
 saving with a power cut or a disk error at each step, and from three runs at once.
