@@ -176,8 +176,6 @@ fn Rush.work_outcome(self, cook: Cook, chosen: Square?) -> Outcome {
       if chosen is none or chosen == each { not can_begin_at(self, cook, each) }
     }
 
-    invariant is_fair_to_blame(self, cook, holdup)
-
     if chosen is not none and chosen != station { continue }
     if not cook.square.is_beside(@room.front_of(station)) { continue }
     if @has_open_door(cook.square) { return :wait(:open_door) }
