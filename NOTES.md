@@ -7,13 +7,16 @@ None.
 1. A dish advances only at the right station, and in recipe order.
 2. Nobody walks through a counter or onto an open oven door, and no two cooks share a square or
    use one station at once.
-3. Colleagues take the shortest open route, and the same cook always yields.
-4. The counts are exact: each turn of each cook is one step, one wait or one turn of work.
+3. Colleagues take the shortest open route, and a fixed rule says who yields: an idle cook to one
+   who isn't, and otherwise the higher number.
+4. The counts are exact: each turn of each cook is one step, wait, turn of work or idle turn.
 5. A comparison gives both layouts identical orders. It and the walk are always of the current plan.
 6. A replay always ends with every dish served. Cooks never jam for good.
 7. What I entered is there when I come back, and a file that can't be read is never overwritten.
 8. Scrolling can bring every square into view, and never changes the plan, the baseline or a count.
 9. In no turn does a cook work on a square that an open oven door covers.
+10. A station holds one dish at most, and it comes out only by its own cook, after its whole cooking
+    time.
 
 ## Other rules
 The owner has settled these:
@@ -35,9 +38,24 @@ The maps:
 - A scrolled map goes back to following at r, on leaving the screen, and in Walk when a turn is
   played or taken back. A key that moves nothing and plays no turn neither starts nor stops following.
 
+Dishes that cook alone:
+- `Oven*2+120` is a task of two turns to load, 120 turns of cooking, and a task of two to unload at
+  that very station. Each number is from 1 to 999. It may have spaces around it, but no sign.
+- A station is full from the turn after loading through the last turn of unloading. For any other
+  order it's then in use, so trying it costs the owner a wait, and colleagues ignore it.
+- As each turn starts, a cook who isn't in the middle of a task takes one of their first two unserved
+  orders: the first that's ready to unload, or else the first that isn't cooking and has a station
+  in reach that isn't full. With neither, they're idle for that whole turn.
+- Idle cooks move last. A turn in which one doesn't move is idle, and isn't a wait for squeezing.
+  A wait in the turn before still allows a squeeze, even if it was for another order.
+- When she's to unload, only the station with her dish is her next station. When she's idle, none is.
+  So walking into any other costs no turn.
+- An idle cook has no order in Walk's table, and she has no ticket. A cook who waited at a station
+  and then switches orders is "heading for" the new one.
+- A dish is listed as ready, and its station has a !, until its unloading has ended.
+
 The rest:
-- A cook takes their own orders one at a time, from the top, and leaves the kitchen after the last.
-  A cook with no orders doesn't come in.
+- A cook leaves the kitchen once all their orders are served. One with no orders doesn't come in.
 - A cook who has begun a task stays until it's done. A task takes from 1 to 999 turns.
 - A door may open onto a cook who's only standing there. They can stay or step off, but can't squeeze
   anyone onto it.
