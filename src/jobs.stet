@@ -2,10 +2,11 @@
 import unicode
 import ./layout { CookNumber }
 
-pub type WorkTurns = Int where 1 <= it <= 999
+pub type Turns = Int where 1 <= it <= 999
 
-// One visit in a recipe.
-pub data Stage { station: Text, turns: WorkTurns = 1 }
+// One station in a recipe. With `cooking`, the dish is left there alone for that long, and it takes
+// `turns` of work to load and as many to unload.
+pub data Stage { station: Text, turns: Turns = 1, cooking: Turns? = none }
 
 pub data Recipe { name: Text, stages: List<Stage> }
 pub data Order { dish: Text, cook: CookNumber }
@@ -17,7 +18,7 @@ pub data Task { order: Size, dish: Text, stage: Stage }
 pub table RecipeProblem | message: Str {
   no_stations           | "Write the dish, a colon and its stations, as in Toast: Fridge, Grill*3, Pass"
   bad_name              | "A name can't be blank, or hold a comma, a colon, a star or a control character."
-  bad_turns             | "After a star, write from 1 to 999 turns of work."
+  bad_turns             | "After a star, write from 1 to 999 turns of work, as in Oven*2, or add from 1 to 999 of cooking alone, as in Oven*2+120."
   name_taken            | "There's already a recipe with that name."
 }
 
@@ -31,13 +32,19 @@ pub fn parse_name(typed: Str) -> Text {
   name
 }
 
+fn parse_turns(typed: Str) -> Turns {
+  number = typed.trim().parse_digits(10) else fail RecipeProblem.bad_turns
+  Turns.of(number) else fail RecipeProblem.bad_turns
+}
+
 fn parse_stage(typed: Str) -> Stage {
-  (name, count) = typed.cut('*')
+  (name, after_star) = typed.cut('*')
   station = parse_name(name)
-  digits = count else return Stage { station }
-  number = digits.trim().to_int() else fail RecipeProblem.bad_turns
-  turns = WorkTurns.of(number) else fail RecipeProblem.bad_turns
-  Stage { station, turns }
+  numbers = after_star else return Stage { station }
+  (work, after_plus) = numbers.cut('+')
+  turns = parse_turns(work)
+  cooking = after_plus else return Stage { station, turns }
+  Stage { station, turns, cooking: parse_turns(cooking) }
 }
 
 // Reads a line such as "Toast: Fridge, Grill*3, Pass", where the grill takes three turns.
@@ -48,6 +55,7 @@ pub fn parse_recipe(line: Str) -> Recipe {
 }
 
 pub fn Stage.line(self) -> Text {
+  if @cooking is some(cooking) { return "{@station}*{@turns}+{cooking}" }
   if @turns == 1 { @station } else { "{@station}*{@turns}" }
 }
 

@@ -25,6 +25,23 @@ test "a line that isn't a recipe is refused" {
   ) fails :bad_turns
 }
 
+test "a stage may have a cooking time, and is then written with both numbers" {
+  recipe = parse_recipe("Stew: Pot*1+999, Oven * 2 + 1, Pass")
+  expect recipe.stages[0] == Stage { station: "Pot", turns: 1, cooking: 999 }
+  expect recipe.line() == "Stew: Pot*1+999, Oven*2+1, Pass"
+}
+
+test "anything else after a star is refused" {
+  numbers =
+    each("2+0", "2+1000", "2+", "+6", "2+3+4", "0+6", "1000+6", "2++6", "+2+6", "2+6*2", "+")
+  expect parse_recipe("Bake: Oven*{numbers}") fails :bad_turns
+}
+
+test "a plus before the star, or with none, is part of a name" {
+  expect parse_recipe("Egg: Salt+Pepper*2, Oven+6").stages
+    == [Stage { station: "Salt+Pepper", turns: 2 }, Stage { station: "Oven+6" }]
+}
+
 test "a cook's tasks are their own orders, from the top, in recipe order" {
   tasks = breakfast().tasks_for(1).map(task => "{task.order} {task.dish} {task.stage.line()}")
   expect tasks == ["0 Tea Sink", "2 Toast Grill*3", "2 Toast Pass"]

@@ -58,6 +58,17 @@ test "an edit is there on the next run, however this one ends" {
   expect saved_orders() == sample.dinner().orders.size + 2
 }
 
+test "a cooking time reads the same on the next run" {
+  run_as_written()
+  Stdin.after(1s, "3aStew: Pot*1+999, Pass\rq")
+  expect main() == 0 and io.read_text("sample-cafe.json").contains(`"Stew: Pot*1+999, Pass"`)
+
+  shown_before = Stdout.out.size
+  Stdin.after(1s, "3")
+  Stdin.after(2s, "q")
+  expect main() == 0 and Stdout.out[shown_before..].contains("Pot*1+999")
+}
+
 test "a file that isn't a plan is left alone" {
   run_as_written()
   io.save("sample-cafe.json", "my novel")

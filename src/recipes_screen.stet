@@ -10,6 +10,8 @@ const columns = [
   ui.TableColumn { title: "Orders", width: :fixed(6), align: :right },
 ]
 
+const cooking_help = "Oven*2+120 is 2 turns to load, 120 of cooking alone, 2 to unload."
+
 // `replacing` is the position of the recipe that's being rewritten, or none for a new one.
 type Writing { draft: Draft, replacing: Size? }
 
@@ -50,12 +52,13 @@ fn RecipesScreen.draw(edit self, plan: Plan) {
     })
   })
 
+  ui.text(cooking_help, style: ui.theme().muted)
   ui.text("In the kitchen: {plan.room.station_names().join(", ")}")
 }
 
 fn RecipesScreen.ask_for_recipe(edit self, edit state: App) {
   edit writing = @writing else return
-  hint = "The dish, then its stations, as in  Toast: Fridge, Grill*3, Pass"
+  hint = "The dish, then its stations, as in  Toast: Fridge, Grill*3, Pass\n{cooking_help}"
   match widgets.ask("Recipe", hint, edit writing.draft) {
     :typing => return
     :canceled => {}

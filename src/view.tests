@@ -114,6 +114,15 @@ test "a recipe that's refused stays on the screen, to be corrected" {
   expect after("3aTea: Pass*0\r\x7f4\r").screen.contains("Tea Pass*4 0")
 }
 
+test "the recipes explain a cooking time, and show it as it's typed" {
+  expect after(each("3", "3a")).screen
+    .contains("Oven*2+120 is 2 turns to load, 120 of cooking alone")
+  expect after("3aStew: Pot*1+999, Pass\r").screen.contains("Stew Pot*1+999 > Pass 0")
+
+  refused = after("3aBake: Oven*2+\r")
+  expect refused.plan == galley() and refused.screen.contains("as in Oven*2+120.")
+}
+
 test "a recipe is rewritten or removed, along with its orders" {
   expect stack(after("3\r{erase_line}Soup: Pass\r")) == ["Soup/1"]
   expect after("3xx\r4a").screen.contains("Write a recipe first.")
