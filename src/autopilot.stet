@@ -66,12 +66,11 @@ fn free_goals(state: Rush, cook: Cook) -> List<Square> {
     result.has(square) == (state.room.is_floor(square) and rush.can_work_from(state, cook, square))
   }
 
-  stations = state.room.stations_named(cook.task().stage.station)
-  state.room.work_squares(stations.filter(station => state.is_free(station)))
+  state.room.work_squares(state.stations_for(cook).filter(station => state.is_free(station)))
     .filter(square => not state.has_open_door(square))
 }
 
-// The squares on which they could begin it if no station were in use and every door were shut.
+// The squares on which they could begin it if nobody were at work and every door were shut.
 fn all_goals(state: Rush, cook: Cook) -> List<Square> {
   claim every square: Square {
     result.has(square)
@@ -79,7 +78,7 @@ fn all_goals(state: Rush, cook: Cook) -> List<Square> {
         and any station: Square { rush.serves(state.room, station, cook, square) })
   }
 
-  state.room.work_squares(state.room.stations_named(cook.task().stage.station))
+  state.room.work_squares(state.stations_for(cook))
 }
 
 spec fn is_clear(state: Rush, square: Square) -> Bool {
@@ -161,6 +160,7 @@ pub fn choose(state: Rush, cook: Cook) -> Move {
   }
 
   if cook.is_working() { return :work }
+  if cook.is_idle() { return :wait }
 
   is_open = open_squares(state, cook)
   if routes.first_steps(is_open, free_goals(state, cook), cook.square) is some(directions) {

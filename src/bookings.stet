@@ -1,5 +1,6 @@
-// When each station is in use, where cooks are at work, and when each oven's door is open.
+// When each station is in use or full, where cooks are at work, and when each oven's door is open.
 import ./grid { Grid, Square }
+import ./jobs { Action, Task }
 import ./layout { CookNumber }
 
 // How many turns an oven's door stays open after the work there ends.
@@ -9,6 +10,8 @@ const door_linger = 2
 // stands on `square`, and `door` is the one that the station's door covers, if it has one.
 pub data Booking {
   cook: CookNumber,
+  order: Size,
+  action: Action,
   square: Square,
   station: Square,
   door: Square?,
@@ -16,11 +19,50 @@ pub data Booking {
   end: Int,
 }
 
+// What a full station holds. It's ready once it has no turns left.
+pub data Dish { cook: CookNumber, order: Size, turns_left: Int }
+
+spec fn latest(all: [Booking], station: Square) -> Booking? {
+  last = all.last() else return none
+  if last.station == station { last } else { latest(all[..all.size - 1], station) }
+}
+
+// The task that follows a loading at its station is that dish's unloading, by its own cook, after
+// its whole cooking time. Nothing else is ever unloaded.
+spec fn may_follow(previous: Booking?, next: Booking) -> Bool {
+  if previous is some(loading) and loading.action is :load(cooking) {
+    next.action is :unload
+      and next.cook == loading.cook
+      and next.order == loading.order
+      and next.start - loading.end >= cooking
+  } else {
+    next.action is not :unload
+  }
+}
+
+// A station is full from the turn after loading through the last turn of unloading.
+spec fn is_full(all: [Booking], station: Square, turn: Int) -> Bool {
+  latest(all, station) is some(last)
+    and if turn < last.end { last.action is :unload } else { last.action is :load(_) }
+}
+
+// Unloading needs a station that's full with that very dish, and has cooked it. Any other task
+// needs one that isn't full.
+pub spec fn is_admitted(all: [Booking], station: Square, turn: Int, cook: Int, task: Task) -> Bool {
+  if task.action is not :unload { return not is_full(all, station, turn) }
+
+  is_full(all, station, turn)
+    and latest(all, station) is some(last)
+    and last.cook == cook
+    and last.order == task.order
+    and if last.action is :load(cooking) { last.end + cooking <= turn }
+}
+
 pub type Bookings {
   // Every booking so far. The program keeps only the grids, which give the same answers.
   pub readonly all: ProofOnly<List<Booking>> = proof_only([]),
-  // For a station's square, the turn on which it's free again.
-  free_on: Grid<Int>,
+  // For a station's square, the latest task there, which also says what the station holds.
+  last_use: Grid<Booking?>,
   // For a square that a door covers, the turn on which that's shut again.
   shut_on: Grid<Int>,
   // For a square that cooks have worked on, the task there that ends last.
@@ -40,13 +82,17 @@ pub type Bookings {
     }
   }
 
+  // A station holds one dish at most, and it comes out only by its own cook, fully cooked.
+  claim every i in 0..@all.size { may_follow(latest(@all[..i], @all[i].station), @all[i]) }
+
   claim every each in @all {
-    @free_on.has(each.station) and each.end <= @free_on.at(each.station)
+    @last_use.has(each.station)
+      and @last_use.at(each.station) is some(last)
+      and each.end <= last.end
   }
+
   claim every square: Square {
-    if @free_on.has(square) and @free_on.at(square) > 0 {
-      any each in @all { each.station == square and each.end == @free_on.at(square) }
-    }
+    if @last_use.has(square) { @last_use.at(square) == latest(@all, square) }
   }
 
   claim every each in @all {
@@ -77,7 +123,7 @@ pub type Bookings {
 
 pub Bookings is Equal {
   fn equals(self, other: Bookings) -> Bool {
-    @free_on == other.free_on and @shut_on == other.shut_on and @last_task == other.last_task
+    @last_use == other.last_use and @shut_on == other.shut_on and @last_task == other.last_task
   }
 }
 
@@ -85,7 +131,7 @@ pub fn Bookings.new(width: Size, height: Size) -> Bookings {
   claim result.all.size == 0
 
   Bookings {
-    free_on: grid.filled(width, height, 0),
+    last_use: grid.filled<Booking?>(width, height, none),
     shut_on: grid.filled(width, height, 0),
     last_task: grid.filled<Booking?>(width, height, none),
   }
@@ -96,7 +142,31 @@ pub fn Bookings.is_free(self, station: Square, turn: Size) -> Bool {
     if each.station == station { each.end <= turn }
   }
 
-  turn >= @free_on.at(station)
+  last = @last_use.at(station) else return true
+  turn >= last.end
+}
+
+pub fn Bookings.dish_in(self, station: Square, turn: Size) -> Dish? {
+  claim (result is not none) == is_full(@all, station, turn)
+
+  Booking { cook, order, action, end, .. } = try @last_use.at(station)
+  match action {
+    :load(cooking) if turn >= end => Dish { cook, order, turns_left: max(end + cooking - turn, 0) }
+    :unload if turn < end => Dish { cook, order, turns_left: 0 }
+    else => none
+  }
+}
+
+// Whether what the station holds allows this task. Someone may still be at work there.
+pub fn Bookings.admits(self, station: Square, turn: Size, cook: CookNumber, task: Task) -> Bool {
+  claim result == is_admitted(@all, station, turn, cook, task)
+
+  dish = @dish_in(station, turn)
+  if task.action is :unload {
+    dish == Dish { cook, order: task.order, turns_left: 0 }
+  } else {
+    dish is none
+  }
 }
 
 pub fn Bookings.has_open_door(self, square: Square, turn: Size) -> Bool {
@@ -125,6 +195,7 @@ pub fn Bookings.add(edit self, booking: Booking) {
     if each.station == booking.station { each.end <= booking.start }
   }
 
+  proved require may_follow(latest(@all, booking.station), booking)
   proved require booking.door != booking.square
   proved require every each in @all {
     if each.door == booking.square { each.end + door_linger <= booking.start }
@@ -137,7 +208,7 @@ pub fn Bookings.add(edit self, booking: Booking) {
   claim @all == old @all + [booking]
 
   @all = proof_only(@all + [booking])
-  @free_on.set(booking.station, booking.end)
+  @last_use.set(booking.station, booking)
   if not (@last_task.at(booking.square) is some(last) and last.end > booking.end) {
     @last_task.set(booking.square, booking)
   }

@@ -3,9 +3,9 @@ import ./grid { Square }
 import ./jobs { Task }
 import ./layout { CookNumber }
 
-pub data Tally { steps: Int = 0, waits: Int = 0, work: Int = 0 }
+pub data Tally { steps: Int = 0, waits: Int = 0, work: Int = 0, idle: Int = 0 }
 
-pub fn Tally.turns(self) -> Int { @steps + @waits + @work }
+pub fn Tally.turns(self) -> Int { @steps + @waits + @work + @idle }
 
 // What made a cook lose a turn.
 pub type Holdup =
@@ -16,12 +16,18 @@ pub type Holdup =
   | station_in_use
   | by_choice
 
+// Which of their unserved orders a cook takes for a turn.
+pub type Choice = first | neither
+
 pub type Cook {
   pub readonly number: CookNumber,
   pub readonly square: Square,
   pub readonly tasks: Frozen<List<Task>>,
+  // The stations that they could get to in an empty kitchen.
+  pub readonly reach: Frozen<List<Square>>,
   // How many of the tasks are finished.
   pub readonly done: Size = 0,
+  pub readonly choice: Choice = :first,
   // The turns of work that have gone into the current task.
   pub readonly worked: Size = 0,
   pub readonly tally: Tally = Tally {},
@@ -30,9 +36,15 @@ pub type Cook {
 }
   claim @done <= @tasks.size
   claim if @done < @tasks.size { @worked < @tasks[@done].stage.turns } else { @worked == 0 }
+  claim if @choice is :neither { @worked == 0 }
 
-pub fn Cook.new(number: CookNumber, square: Square, take tasks: List<Task>) -> Cook {
-  Cook { number, square, tasks: Frozen.of(tasks) }
+pub fn Cook.new(
+  number: CookNumber,
+  square: Square,
+  take tasks: List<Task>,
+  take reach: List<Square>,
+) -> Cook {
+  Cook { number, square, tasks: Frozen.of(tasks), reach: Frozen.of(reach) }
 }
 
 // A cook leaves the kitchen after their last task.
@@ -40,10 +52,20 @@ pub fn Cook.is_present(self) -> Bool { @done < @tasks.size }
 
 pub fn Cook.is_working(self) -> Bool { @worked > 0 }
 
+pub fn Cook.is_idle(self) -> Bool { @choice is :neither }
+
+pub fn Cook.has_task(self) -> Bool { @is_present() and not @is_idle() }
+
 pub fn Cook.task(self) -> read Task {
-  require @is_present()
+  require @has_task()
 
   @tasks[@done]
+}
+
+pub fn Cook.turn_to(edit self, choice: Choice) {
+  require not @is_working()
+
+  @choice = choice
 }
 
 pub fn Cook.step_to(edit self, square: Square) {
@@ -57,8 +79,13 @@ pub fn Cook.wait(edit self, holdup: Holdup) {
   @holdup = holdup
 }
 
+pub fn Cook.idle(edit self) {
+  @tally.idle += 1
+  @holdup = none
+}
+
 pub fn Cook.work(edit self) {
-  require @is_present()
+  require @has_task()
 
   if @worked + 1 < @task().stage.turns {
     @worked += 1

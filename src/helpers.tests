@@ -13,6 +13,22 @@ pub fn one_each(lines: [Str]) -> Jobs {
   work
 }
 
+pub const bakery: [Str] = ["#v###", "..1..", "####C"]
+
+// Each line names one cook's orders, as in "Bake Tea". The first line is cook 1's.
+pub fn orders_of(lines: [Str]) -> Jobs {
+  var work = Jobs {}
+  for line in ["Bake: Oven*2+6", "Tea: Coffee", "Brew: Coffee*9", "Stew: Grill*1+3"] {
+    work.add_recipe(jobs.parse_recipe(line))
+  }
+
+  for at, line in lines {
+    for dish in line.words() { work.orders.push(Order { dish, cook: at + 1 }) }
+  }
+
+  work
+}
+
 // The text on a screen of 80 by 24 just after these keys, with each run of spaces shortened to one.
 pub fn screen_after(keys: Str, view: fn(edit ui.ViewProvider)) -> Text {
   var session = ui.Session.new((80, 24))

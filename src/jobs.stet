@@ -12,8 +12,11 @@ pub data Recipe { name: Text, stages: List<Stage> }
 pub data Order { dish: Text, cook: CookNumber }
 pub data Jobs { recipes: List<Recipe> = [], orders: List<Order> = [] }
 
-// A stage of one order. `order` is that order's position in the stack.
-pub data Task { order: Size, dish: Text, stage: Stage }
+// `load` holds the turns for which the dish then cooks.
+pub type Action = work | load(Turns) | unload
+
+// One visit to a station, for a stage of one order. `order` is that order's position in the stack.
+pub data Task { order: Size, dish: Text, stage: Stage, action: Action }
 
 pub table RecipeProblem | message: Str {
   no_stations           | "Write the dish, a colon and its stations, as in Toast: Fridge, Grill*3, Pass"
@@ -94,9 +97,20 @@ spec fn stages_of(recipes: [Recipe], dish: Str) -> [Stage] {
   recipes[at].stages
 }
 
-// The stages that these tasks give to one order, in the order in which they'd be worked.
-spec fn stages_for(tasks: [Task], position: Int) -> [Stage] {
-  tasks.filter(task => task.order == position).map(task => task.stage)
+// A stage with a cooking time takes a visit to load and then one to unload. Any other takes one.
+spec fn visits_of(stages: [Stage]) -> [(Stage, Action)] {
+  stage = stages.last() else return []
+  visits_of(stages[..stages.size - 1])
+    + if stage.cooking is some(cooking) {
+      [(stage, Action.load(cooking)), (stage, Action.unload)]
+    } else {
+      [(stage, Action.work)]
+    }
+}
+
+// The visits that these tasks give to one order, in the order in which they'd be made.
+spec fn visits_for(tasks: [Task], position: Int) -> [(Stage, Action)] {
+  tasks.filter(task => task.order == position).map(task => (task.stage, task.action))
 }
 
 // These are tasks of the cook's own orders, one order at a time from the top of the stack. Each of
@@ -112,9 +126,25 @@ pub spec fn are_tasks_of(work: Jobs, cook: Int, tasks: [Task]) -> Bool {
     and every i in 1..tasks.size { tasks[i - 1].order <= tasks[i].order }
     and every position, order in work.orders {
       if order.cook == cook {
-        stages_for(tasks, position) == stages_of(work.recipes, order.dish)
+        visits_for(tasks, position) == visits_of(stages_of(work.recipes, order.dish))
       }
     }
+}
+
+fn Recipe.visits(self) -> List<(Stage, Action)> {
+  claim result == visits_of(@stages)
+
+  var visits = List<(Stage, Action)>()
+  for stage in @stages {
+    if stage.cooking is some(cooking) {
+      visits.push((stage, :load(cooking)))
+      visits.push((stage, :unload))
+    } else {
+      visits.push((stage, :work))
+    }
+  }
+
+  visits
 }
 
 // All that one cook has to do: their orders from the top of the stack, each in recipe order.
@@ -131,14 +161,15 @@ pub fn Jobs.tasks_for(self, cook: CookNumber) -> List<Task> {
 
     invariant every at in 0..position {
       if @orders[at].cook == cook {
-        stages_for(tasks, at) == stages_of(@recipes, @orders[at].dish)
+        visits_for(tasks, at) == visits_of(stages_of(@recipes, @orders[at].dish))
       }
     }
 
     if order.cook != cook { continue }
     recipe =
       @recipes.first_where(each => each.name == order.dish) else panic("every order has a recipe")
-    tasks.append(recipe.stages.map(stage => Task { order: position, dish: order.dish, stage }))
+    tasks.append(recipe.visits()
+      .map(((stage, action)) => Task { order: position, dish: order.dish, stage, action }))
   }
 
   tasks

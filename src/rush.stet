@@ -3,9 +3,10 @@
 part rush_terms
 
 import ./bookings { Booking, Bookings }
+import ./choices
 import ./cooks { Cook, Holdup, Tally }
 import ./grid { Direction, Grid, Square }
-import ./jobs { Jobs }
+import ./jobs { Jobs, Task }
 import ./layout { CookNumber, Layout }
 import ./readiness
 
@@ -77,7 +78,9 @@ pub fn Rush.new(room: Layout, work: Jobs) -> Rush {
   var crew = List<Cook>()
   for number in work.cooks() {
     start = room.start_of(number) else panic("a ready layout has every cook")
-    crew.push(Cook.new(number, start, work.tasks_for(number)))
+    crew.push(
+      Cook.new(number, start, work.tasks_for(number), choices.stations_in_reach(room, start))
+    )
   }
 
   (width, height) = (room.tiles.width, room.tiles.height)
@@ -112,6 +115,7 @@ pub fn Rush.total(self) -> Tally {
     steps: @cooks.sum(cook => cook.tally.steps),
     waits: @cooks.sum(cook => cook.tally.waits),
     work: @cooks.sum(cook => cook.tally.work),
+    idle: @cooks.sum(cook => cook.tally.idle),
   }
 }
 
@@ -128,13 +132,36 @@ pub fn Rush.is_free(self, station: Square) -> Bool {
   @bookings.is_free(station, @turn) and @worker_at_door(station) is none
 }
 
+fn Rush.admits(self, station: Square, cook: Cook) -> Bool {
+  @bookings.admits(station, @turn, cook.number, cook.task())
+}
+
+// The stations for the cook to head for: the one with the dish that they're to unload, or else any
+// of the right name that isn't full.
+pub fn Rush.stations_for(self, cook: Cook) -> List<Square> {
+  @room.stations_named(cook.task().stage.station).filter(station => @admits(station, cook))
+}
+
+// Whether this is the right place for the cook's task, even if it's full or in use.
+pub fn Rush.is_next_station(self, station: Square, cook: Cook) -> Bool {
+  cook.has_task()
+    and @room.is_station(station, cook.task().stage.station)
+    and (cook.task().action is not :unload or @admits(station, cook))
+}
+
 // The position in `cooks` of whoever stands there.
 pub fn Rush.occupant(self, square: Square) -> Size? {
   @cooks.find_where(cook => cook.is_present() and cook.square == square)
 }
 
 // What a move comes to. A squeeze names the cook who's passed, and work names the station.
-pub type Outcome = step(Square) | squeeze(Size) | start_work(Square) | keep_working | wait(Holdup)
+pub type Outcome =
+  | step(Square)
+  | squeeze(Size)
+  | start_work(Square)
+  | keep_working
+  | wait(Holdup)
+  | idle
 
 // Squeezing past takes a turn of waiting first. It uses the other cook's move for this turn, and
 // mustn't push them onto an open door.
@@ -178,8 +205,9 @@ fn Rush.work_outcome(self, cook: Cook, chosen: Square?) -> Outcome {
 
     if chosen is not none and chosen != station { continue }
     if not cook.square.is_beside(@room.front_of(station)) { continue }
+    if not @is_next_station(station, cook) { continue }
     if @has_open_door(cook.square) { return :wait(:open_door) }
-    if @is_free(station) { return :start_work(station) }
+    if @is_free(station) and @admits(station, cook) { return :start_work(station) }
     if holdup is not :cook(_) {
       holdup = if @worker_at_door(station) is some(other) { :cook(other) } else { :station_in_use }
     }
@@ -188,9 +216,15 @@ fn Rush.work_outcome(self, cook: Cook, chosen: Square?) -> Outcome {
   :wait(holdup)
 }
 
-// A cook who has begun a task stays until it's finished, whatever the move.
+// A cook who has begun a task stays until it's finished, whatever the move. An idle cook may walk,
+// and never waits.
 pub fn Rush.outcome(self, cook: Cook, move: Move) -> Outcome {
   if cook.is_working() { return :keep_working }
+  if cook.is_idle() {
+    :step(direction) = move else return :idle
+    stepped = @step_outcome(cook, direction)
+    return if stepped is :wait(_) { :idle } else { stepped }
+  }
 
   match move {
     :step(direction) => @step_outcome(cook, direction)
@@ -200,7 +234,7 @@ pub fn Rush.outcome(self, cook: Cook, move: Move) -> Outcome {
   }
 }
 
-// Plays the next cook's move. One that isn't possible costs them a turn of waiting.
+// Plays the next cook's move. One that isn't possible costs them a wait, or an idle turn.
 pub fn Rush.play(edit self, move: Move) {
   claim @room == old @room and @cooks.size == old @cooks.size
   claim every at, cook in @cooks { keeps_to_recipe(@room, (old @cooks)[at], cook) }
@@ -253,15 +287,28 @@ pub fn Rush.play(edit self, move: Move) {
     :start_work(station) => {
       (cook, square) = (@cooks[mover].number, @cooks[mover].square)
       door = @room.door_of(station)
-      end = @turn + @cooks[mover].task().stage.turns
-      @bookings.add(Booking { cook, square, station, door, start: @turn, end })
+      Task { order, stage, action, .. } = @cooks[mover].task()
+      end = @turn + stage.turns
+      @bookings.add(Booking { cook, order, action, square, station, door, start: @turn, end })
       @cooks[mover].work()
     }
     :keep_working => @cooks[mover].work()
     :wait(holdup) => stand(edit @cooks[mover], holdup, edit @wear)
+    :idle => @cooks[mover].idle()
   }
 
-  if first_to_move(@cooks, @turn) is none { @turn += 1 }
+  if first_to_move(@cooks, @turn) is none {
+    @turn += 1
+    take_orders(edit @cooks, @room, @bookings, @turn)
+  }
+}
+
+fn take_orders(edit crew: List<Cook>, room: Layout, booked: Bookings, turn: Size) {
+  for edit cook in crew {
+    if cook.is_present() and not cook.is_working() {
+      cook.turn_to(choices.next_order(room, booked, turn, cook))
+    }
+  }
 }
 
 fn walk(edit cook: Cook, target: Square, edit wear: Grid<Wear>) {

@@ -91,7 +91,8 @@ spec fn is_counted_exactly(before: Cook, after: Cook) -> Bool {
 }
 
 pub spec fn has_yet_to_move(cook: Cook, turn: Int) -> Bool {
-  cook.done < cook.tasks.size and cook.tally.steps + cook.tally.waits + cook.tally.work == turn
+  cook.done < cook.tasks.size
+    and cook.tally.steps + cook.tally.waits + cook.tally.work + cook.tally.idle == turn
 }
 
 // Cooks move in order of their numbers, so the lower number gets a square that two of them want.

@@ -83,8 +83,8 @@ table scroll_key(side: Direction) -> Char {
 
 fn kitchen(walk: Walk, edit scroll: Scroll) -> Viewport {
   state = walk.state
-  goals = if walk.owner() is some(cook) {
-    state.room.work_squares(state.room.stations_named(cook.task().stage.station))
+  goals = if walk.owner() is some(cook) and cook.has_task() {
+    state.room.work_squares(state.stations_for(cook))
   } else {
     []
   }
@@ -109,6 +109,8 @@ fn ticket(walk: Walk) {
 
   cook =
     walk.owner() else return ui.text("You have no tickets left. Hold Space to watch the others.")
+  if cook.is_idle() { return ui.text("You're idle.") }
+
   task = cook.task()
   ui.label("Order {task.order + 1}: {task.dish}", style: Style { bold: true })
   var runs = List<Run>()
@@ -146,6 +148,7 @@ fn advice(state: Rush, cook: Cook) -> Text {
 
 fn doing(cook: Cook) -> Text {
   if not cook.is_present() { return "finished" }
+  if cook.is_idle() { return "idle" }
 
   stage = cook.task().stage
   if cook.is_working() { return "at {stage.station}, {cook.worked} of {stage.turns}" }
@@ -161,7 +164,7 @@ fn doing(cook: Cook) -> Text {
 
 fn crew_row(cook: Cook) {
   name = widgets.cook_name(cook.number)
-  order = if cook.is_present() { "{cook.task().order + 1} {cook.task().dish}" } else { "" }
+  order = if cook.has_task() { "{cook.task().order + 1} {cook.task().dish}" } else { "" }
   style = Style { color: if cook.holdup is none { :usual } else { :red } }
   widgets.table_row(crew_columns, style, [name, order, doing(cook)] + counts(cook.tally))
 }
