@@ -38,3 +38,42 @@ test "a colleague passes a full station for its twin, unless that's walled off" 
   expect counts(["1G2..G", "##F###"], work) == "0 0 2 9, 2 0 2 0 on turn 11"
   expect counts(["1G2#.G", "##F###"], work) == "0 0 2 9, 0 0 2 10 on turn 12"
 }
+
+// The turn on which each of a lone cook's orders is served.
+fn served_on(rows: [Str], orders: Str) -> List<Int> {
+  work = orders_of([orders])
+  var state = Rush.new(sketch(rows), work), turns = List.filled(work.orders.size, 0)
+  for _ in 0..200 {
+    cook = copy state.cooks[0]
+    autopilot.finish_turn(edit state)
+    if state.cooks[0].tally.work > cook.tally.work { turns[cook.task().order] = state.turn }
+  }
+
+  turns
+}
+
+test "a dish that's ready interrupts no task, and comes before the next order" {
+  expect served_on(bakery, "Bake Tea Brew Tea") == [18, 5, 14, 21]
+  expect counts(bakery, orders_of(["Bake Tea Brew Tea"])) == "6 0 15 0 on turn 21"
+}
+
+test "a cook looks no further than their first two unserved orders" {
+  expect served_on(bakery, "Bake Bake Tea") == [10, 22, 15]
+  expect counts(bakery, orders_of(["Bake Bake Tea"])) == "4 0 9 9 on turn 22"
+}
+
+test "each dish comes out of the very oven that it went into" {
+  expect served_on(["v###v", ".1..."], "Bake Bake") == [12, 16]
+  expect counts(["v###v", ".1..."], orders_of(["Bake Bake"])) == "6 0 8 2 on turn 16"
+}
+
+test "the second order is unloaded first only if it's ready first" {
+  expect served_on(["v#", ".1", "#G"], "Bake Stew") == [10, 7]
+
+  // Both are ready from turn 9, when the cook is beside the grill.
+  expect served_on(["v####", ".1..G"], "Bake Stew") == [12, 15]
+}
+
+test "a cook turns back, partway along a route, for a dish that's ready" {
+  expect served_on(["G1......C"], "Stew Tea") == [8, 15]
+}

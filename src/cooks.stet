@@ -17,7 +17,7 @@ pub type Holdup =
   | by_choice
 
 // Which of their unserved orders a cook takes for a turn.
-pub type Choice = first | neither
+pub type Choice = first | second | neither
 
 pub type Cook {
   pub readonly number: CookNumber,
@@ -25,8 +25,12 @@ pub type Cook {
   pub readonly tasks: Frozen<List<Task>>,
   // The stations that they could get to in an empty kitchen.
   pub readonly reach: Frozen<List<Square>>,
-  // How many of the tasks are finished.
+  // How many of the tasks are finished, counting from the top until one isn't. So this is the
+  // position of the next task of their first unserved order.
   pub readonly done: Size = 0,
+  // The position of the next task of their second unserved order, or `tasks.size` if they have
+  // none.
+  pub readonly second: Size,
   pub readonly choice: Choice = :first,
   // The turns of work that have gone into the current task.
   pub readonly worked: Size = 0,
@@ -34,8 +38,13 @@ pub type Cook {
   // Why their latest turn was a wait, if it was.
   pub readonly holdup: Holdup? = none,
 }
-  claim @done <= @tasks.size
-  claim if @done < @tasks.size { @worked < @tasks[@done].stage.turns } else { @worked == 0 }
+  claim @done <= @second <= @tasks.size
+  claim if @done < @tasks.size {
+    @current() < @tasks.size and @worked < @tasks[@current()].stage.turns
+  } else {
+    @worked == 0
+  }
+
   claim if @choice is :neither { @worked == 0 }
 
 pub fn Cook.new(
@@ -44,7 +53,15 @@ pub fn Cook.new(
   take tasks: List<Task>,
   take reach: List<Square>,
 ) -> Cook {
-  Cook { number, square, tasks: Frozen.of(tasks), reach: Frozen.of(reach) }
+  second = end_of_order(tasks, 0)
+  Cook { number, square, tasks: Frozen.of(tasks), reach: Frozen.of(reach), second }
+}
+
+// The position just past the last task of the order that has a task at this one.
+fn end_of_order(tasks: [Task], at: Size) -> Size {
+  var end = at
+  while end < tasks.size and tasks[end].order == tasks[at].order { end += 1 }
+  end
 }
 
 // A cook leaves the kitchen after their last task.
@@ -56,10 +73,15 @@ pub fn Cook.is_idle(self) -> Bool { @choice is :neither }
 
 pub fn Cook.has_task(self) -> Bool { @is_present() and not @is_idle() }
 
+// The position of the task that they've taken.
+pub fn Cook.current(self) -> Size {
+  if @choice is :second { @second } else { @done }
+}
+
 pub fn Cook.task(self) -> read Task {
   require @has_task()
 
-  @tasks[@done]
+  @tasks[@current()]
 }
 
 pub fn Cook.turn_to(edit self, choice: Choice) {
@@ -87,15 +109,26 @@ pub fn Cook.idle(edit self) {
 pub fn Cook.work(edit self) {
   require @has_task()
 
-  if @worked + 1 < @task().stage.turns {
-    @worked += 1
-  } else {
-    @worked = 0
-    @done += 1
-  }
-
+  if @worked + 1 < @task().stage.turns { @worked += 1 } else { @finish_task() }
   @tally.work += 1
   @holdup = none
+}
+
+fn Cook.finish_task(edit self) {
+  require @has_task()
+
+  if @choice is :second {
+    @second += 1
+  } else if @tasks.get(@done + 1)?.order == @tasks[@done].order {
+    @done += 1
+  } else {
+    // The first order is served, so the second takes its place.
+    @done = @second
+    @second = end_of_order(@tasks, @done)
+  }
+
+  @worked = 0
+  @choice = :first  // Nobody becomes idle before the next turn starts.
 }
 
 // The fixed rule: the higher number yields, unless they're in the middle of a task.
