@@ -1,8 +1,9 @@
 // How a colleague chooses a move.
 //
-// A rush that's left to this always ends. The lowest number still in the kitchen routes around only
-// cooks at work and open doors, and there's a fixed amount of work. While there's none going on,
-// that cook's route doesn't change, and they gain a square at least every second turn.
+// A rush that's left to this always ends, since there's a fixed amount of work. If none goes on for
+// long enough, every door shuts and every loaded dish is ready. Then somebody isn't idle: the cook
+// of such a dish, or everyone if no station is full. All the others yield to the lowest number of
+// those, whose order and route don't change, and who gains a square at least every second turn.
 import ./cooks { Cook }
 import ./grid { Direction, Grid, Square }
 import ./routes { distance, leads_closer }

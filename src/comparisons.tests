@@ -25,3 +25,14 @@ test "the sample cafe has the counts that README.md gives" {
   expect before.steps == 504 and before.waits == 32 and both.before.turn == 172
   expect after.steps == 504 - 154 and after.waits == 32 + 5 and both.after.turn == 142
 }
+
+test "the sample cafe has no idle turns, until its pizzas cook alone" {
+  expect finished(sample.cafe(), sample.cafe()).before.total().idle == 0
+
+  var work = sample.dinner()
+  work.replace_recipe(0, jobs.parse_recipe("Pizza: Fridge, Prep*2, Oven*2+120, Pass"))
+  var both = Comparison.new(sample.cafe(), sample.cafe(), work)
+  both.advance(1000)
+  total = both.before.total()
+  expect (total.steps, total.waits, total.idle) == (438, 32, 1470) and both.before.turn == 702
+}

@@ -77,3 +77,18 @@ test "the second order is unloaded first only if it's ready first" {
 test "a cook turns back, partway along a route, for a dish that's ready" {
   expect served_on(["G1......C"], "Stew Tea") == [8, 15]
 }
+
+test "a higher number squeezes past an idle cook, after a wait" {
+  rows = ["v####", ".2.1.", "####C"]
+  work = orders_of(["Bake", "Bake Tea"])
+  expect counts(rows, work) == "4 1 4 16, 6 2 5 1 on turn 25"
+
+  var state = Rush.new(sketch(rows), work), squeezes = List<Int>()
+  for _ in 0..14 {
+    before = copy state.cooks[0]
+    autopilot.finish_turn(edit state)
+    if before.is_idle() and state.cooks[1].square == before.square { squeezes.push(state.turn) }
+  }
+
+  expect squeezes == [4, 12]
+}

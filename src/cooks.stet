@@ -131,5 +131,9 @@ fn Cook.finish_task(edit self) {
   @choice = :first  // Nobody becomes idle before the next turn starts.
 }
 
-// The fixed rule: the higher number yields, unless they're in the middle of a task.
-pub fn Cook.yields_to(self, other: Cook) -> Bool { @number > other.number and not @is_working() }
+// The fixed rule: an idle cook yields to one who isn't, and otherwise the higher number does,
+// unless they're in the middle of a task.
+pub fn Cook.yields_to(self, other: Cook) -> Bool {
+  if @is_idle() != other.is_idle() { return @is_idle() }
+  @number > other.number and not @is_working()
+}

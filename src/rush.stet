@@ -100,8 +100,10 @@ pub fn Rush.mover(self) -> Size? {
   first_to_move(@cooks, @turn)
 }
 
+// Idle cooks move after all the others.
 fn first_to_move(crew: [Cook], turn: Int) -> Size? {
-  crew.find_where(cook => cook.is_present() and cook.tally.turns() == turn)
+  crew.find_where(cook => cook.has_task() and cook.tally.turns() == turn)
+    else crew.find_where(cook => cook.is_present() and cook.tally.turns() == turn)
 }
 
 pub fn Rush.is_over(self) -> Bool { @cooks.all(cook => not cook.is_present()) }

@@ -106,3 +106,30 @@ test "where two ovens open onto one square, it's clear only once both doors are 
     state.play(:wait)
   }
 }
+
+test "an idle cook moves last, so a higher number gets a square that both want" {
+  state = after(["G1.2F"], ["Grill*1+9", "Fridge"], "w- <>")
+  expect state.cooks[1].square.x == 2 and state.cooks[0].tally == Tally { work: 1, idle: 1 }
+}
+
+test "an idle turn isn't a wait, on the map or for squeezing" {
+  state = after(["G12G"], ["Grill*1+9", "Grill*1+9"], "ww >w >- ><")
+  expect state.cooks.all(cook => cook.tally == Tally { work: 1, idle: 3 })
+  expect state.cooks.all(cook => state.wear.at(cook.square) == Wear {})
+}
+
+test "among idle cooks, the lower number may squeeze past just after a real wait" {
+  state = after(["12G"], ["Grill", "Grill*1+9"], ">w >")
+  expect state.cooks.map(cook => (cook.square.x, cook.tally.idle)) == [(1, 0), (0, 0)]
+}
+
+test "a dish that's ready is left for its own cook, and never burns" {
+  state = after(["1G2.G"], ["Grill*1+1", "Grill*1+1"], "ww w- {"-w ".repeat(20)}ww w")
+  expect state.cooks[0].tally == Tally { waits: 20, work: 2, idle: 1 }
+  expect state.cooks[1].tally == Tally { waits: 23, work: 1 }
+}
+
+test "a cook can't unload a colleague's dish in place of their own" {
+  state = after(["G1.2G", "#...#"], ["Grill*1+1", "Grill*1+1"], "ww >v >- w-")
+  expect state.cooks[0].holdup == :wrong_station
+}

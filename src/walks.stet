@@ -30,7 +30,8 @@ pub fn Walk.owner(self) -> read Cook? {
   @state.cooks.first_where(cook => cook.number == 1 and cook.is_present())
 }
 
-// Plays one whole turn. The owner moves first, so the kitchen is still as she saw it.
+// Plays one whole turn. Unless she's idle, the owner moves first, so the kitchen is still as she
+// saw it.
 pub fn Walk.play(edit self, move: Move) {
   claim is_same_rush(@state, old @state)
   claim @state.turn == old @state.turn + if (old @state).is_over() { 0 } else { 1 }
@@ -47,12 +48,12 @@ pub fn Walk.play(edit self, move: Move) {
   if @state.is_over() { return }
 
   turn = @state.turn
-  if @owner() is not none { @state.play(move) }
-  prove every cook in @state.cooks {
-    if rush.has_yet_to_move(cook, turn) { cook.number != 1 }
+  while @state.turn == turn and @state.mover() is some(mover) {
+    cook = @state.cooks[mover]
+    made = if cook.number == 1 { move } else { autopilot.choose(@state, cook) }
+    @state.play(made)
   }
 
-  if @state.turn == turn { autopilot.finish_turn(edit @state) }
   @moves.push(move)
 }
 

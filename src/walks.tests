@@ -41,3 +41,20 @@ test "whatever is around her, an arrow key takes her next station on that side, 
     expect walk.state.is_free(square) != (square == target and room.is_station(square, "Grill"))
   }
 }
+
+test "being squeezed past uses up her move while she's idle" {
+  var walk = Walk.new(sample.sketch(["#G##", "21.F", "#.##"]), one_each(["Grill*1+9", "Fridge"]))
+  walk.play(:work)
+  walk.play(:step(:south))
+  expect walk.state.cooks.map(cook => (cook.square.x, cook.square.y)) == [(0, 1), (1, 1)]
+  expect walk.state.cooks[0].tally == cooks.Tally { steps: 1, work: 1 }
+}
+
+test "she unloads by walking into the station with her dish, and into no other" {
+  var walk = Walk.new(sample.sketch(["G1G"]), one_each(["Grill*1+1"]))
+  walk.play(walk.move_toward(:east) else panic("it's her next station"))
+  expect walk.move_toward(each(:east, :west)) is none
+
+  walk.play(:wait)
+  expect walk.move_toward(:east) is some(:work_at(_)) and walk.move_toward(:west) is none
+}
