@@ -3,7 +3,7 @@
 import random
 import ./autopilot
 import ./comparisons { Comparison }
-import ./cooks { Tally }
+import ./cooks { Cook, Tally }
 import ./grid { Direction, Square }
 import ./jobs { Jobs, Order, Recipe, Stage }
 import ./rush { Move, Rush, Wear }
@@ -21,13 +21,19 @@ fn neighbor(square: Square, direction: Direction) -> Square {
   }
 }
 
+data PlainDish { order: Int, loaded_on: Int, turns_to_cook: Int, is_unloaded: Bool = false }
+
 data PlainStation {
   name: Text,
   square: Square,
   front: Square,
   is_oven: Bool,
   last_used: Int? = none,
+  // It stays here until the end of the turn in which it's unloaded.
+  dish: PlainDish? = none,
 }
+
+fn PlainStation.is_full(self, turn: Int) -> Bool { @dish is some(dish) and dish.loaded_on < turn }
 
 fn PlainStation.was_used_since(self, turn: Int) -> Bool {
   @last_used is some(last) and last >= turn
@@ -37,10 +43,14 @@ fn PlainStation.is_worked_from(self, square: Square) -> Bool {
   compass.any(direction => neighbor(@front, direction) == square)
 }
 
+data PlainOrder { position: Int, stages_left: List<Stage> }
+
 data PlainCook {
   number: Int,
   square: Square,
-  stages_left: List<Stage>,
+  unserved: List<PlainOrder>,
+  // Which of those they've taken for this turn, or none if they're idle.
+  taken: Int? = none,
   // The position of the station at which they're in the middle of a task.
   station: Size? = none,
   worked: Int = 0,
@@ -49,6 +59,10 @@ data PlainCook {
   has_moved: Bool = false,
   last_worked: Int? = none,
 }
+
+fn PlainCook.place_in_turn(self) -> (Bool, Int) { (@taken is none, @number) }
+
+fn PlainCook.order(self) -> PlainOrder { @unserved[@taken else panic("they aren't idle")] }
 
 data PlainRush {
   floor: List<Square> = [],
@@ -90,21 +104,27 @@ fn plain_start(rows: [Str], work: Jobs) -> PlainRush? {
   }
 
   for number in 1..=9 {
-    stages_left = work.orders
-      .filter(order => order.cook == number)
-      .flat_map(order => work.recipes.filter(recipe => recipe.name == order.dish))
-      .flat_map(recipe => recipe.stages)
-    if stages_left.is_empty() { continue }
+    var unserved = List<PlainOrder>()
+    for position, order in work.orders {
+      for recipe in work.recipes {
+        if order.cook == number and recipe.name == order.dish {
+          unserved.push(PlainOrder { position, stages_left: recipe.stages })
+        }
+      }
+    }
+
+    if unserved.is_empty() { continue }
 
     square = try starts.get(number)
-    for stage in stages_left {
+    for stage in unserved.flat_map(order => order.stages_left) {
       _ = try route_length(plain.floor, plain.named(stage.station), square)
     }
 
-    plain.cooks.push(PlainCook { number, square, stages_left })
+    plain.cooks.push(PlainCook { number, square, unserved })
   }
 
   if plain.stations.any(each => each.is_oven and not plain.floor.has(each.front)) { return none }
+  plain.start_turn()
   plain
 }
 
@@ -130,6 +150,36 @@ fn PlainRush.named(self, name: Str) -> List<PlainStation> {
   @stations.filter(station => station.name == name)
 }
 
+// The stations at which this order could go on, once nobody is in the way.
+fn PlainRush.wanted_by(self, order: PlainOrder) -> List<PlainStation> {
+  if @stations.first_where(station => station.dish?.order == order.position) is some(station) {
+    return if station.dish?.turns_to_cook == 0 { [station] } else { [] }
+  }
+
+  @named(order.stages_left[0].station).filter(station => not station.is_full(@turn))
+}
+
+fn PlainRush.start_turn(edit self) {
+  for at, cook in copy @cooks {
+    wanted = cook.unserved.first_items(2).map(order => @wanted_by(order))
+    to_unload = wanted.find_where(stations => stations.any(station => station.dish is not none))
+    to_go_on =
+      wanted.find_where(stations => route_length(@floor, stations, cook.square) is not none)
+    if cook.station is none { @cooks[at].taken = to_unload else to_go_on }
+    @cooks[at].has_moved = false
+  }
+}
+
+fn PlainRush.end_turn(edit self) {
+  for edit station in @stations {
+    edit dish = station.dish else continue
+    if dish.loaded_on < @turn and dish.turns_to_cook > 0 { dish.turns_to_cook -= 1 }
+    if dish.is_unloaded { station.dish = none }
+  }
+
+  @turn += 1
+}
+
 fn PlainRush.has_open_door(self, square: Square) -> Bool {
   @stations.any(each => each.is_oven and each.front == square and each.was_used_since(@turn - 2))
 }
@@ -143,33 +193,36 @@ fn PlainRush.is_worked_on(self, square: Square) -> Bool {
 
 // The positions of the stations that this cook needs next, and that aren't in use.
 fn PlainRush.free_stations(self, cook: PlainCook) -> List<Size> {
+  wanted = @wanted_by(cook.order())
   var free = List<Size>()
   for at, station in @stations {
     if station.is_oven and @is_worked_on(station.front) { continue }
     is_taken = station.was_used_since(@turn) or @cooks.any(other => other.station == at)
-    if station.name == cook.stages_left[0].station and not is_taken { free.push(at) }
+    if wanted.has(station) and not is_taken { free.push(at) }
   }
 
   free
 }
 
 fn PlainRush.occupant(self, square: Square) -> Size? {
-  @cooks.find_where(cook => cook.square == square and not cook.stages_left.is_empty())
+  @cooks.find_where(cook => cook.square == square and not cook.unserved.is_empty())
 }
 
 fn PlainRush.is_open_to(self, cook: PlainCook, square: Square) -> Bool {
   if square == cook.square { return true }
   if not @floor.has(square) or @has_open_door(square) { return false }
   other = @occupant(square) else return true
-  @cooks[other].number > cook.number and @cooks[other].station is none
+  @cooks[other].place_in_turn() > cook.place_in_turn() and @cooks[other].station is none
 }
 
 fn PlainRush.colleagues_move(self, cook: PlainCook) -> Move {
+  if cook.taken is none { return :wait }
+
   var open = @floor.filter(square => @is_open_to(cook, square))
   var stations = @free_stations(cook).map(at => @stations[at])
   var covered = @floor.filter(square => @has_open_door(square))
   if route_length(open, stations, cook.square, covered) is none {
-    stations = @named(cook.stages_left[0].station)
+    stations = @wanted_by(cook.order())
     covered = []
   }
 
@@ -211,6 +264,7 @@ fn PlainRush.try_step(edit self, at: Size, direction: Direction) -> Bool {
 }
 
 fn PlainRush.try_work(edit self, at: Size, chosen: Square? = none) -> Bool {
+  taken = @cooks[at].taken else return false
   if @cooks[at].station is none and @has_open_door(@cooks[at].square) { return false }
 
   nearby = @free_stations(@cooks[at])
@@ -223,8 +277,9 @@ fn PlainRush.try_work(edit self, at: Size, chosen: Square? = none) -> Bool {
   cook.last_worked = @turn
   cook.worked += 1
   cook.tally.work += 1
-  if cook.worked == cook.stages_left[0].turns {
-    _ = cook.stages_left.remove(0)
+  if cook.worked == cook.order().stages_left[0].turns {
+    finish_task(edit cook.unserved[taken], edit @stations[station], @turn)
+    cook.unserved.retain(order => not order.stages_left.is_empty())
     cook.worked = 0
     cook.station = none
   }
@@ -232,11 +287,23 @@ fn PlainRush.try_work(edit self, at: Size, chosen: Square? = none) -> Bool {
   true
 }
 
+fn finish_task(edit order: PlainOrder, edit station: PlainStation, turn: Int) {
+  if edit station.dish is some(dish) {
+    expect dish.order == order.position and dish.turns_to_cook == 0
+    dish.is_unloaded = true
+  } else if order.stages_left[0].cooking is some(turns_to_cook) {
+    station.dish = PlainDish { order: order.position, loaded_on: turn, turns_to_cook }
+    return
+  }
+
+  _ = order.stages_left.remove(0)
+}
+
 // With no move from the owner, cook 1 is walked like a colleague.
 fn PlainRush.play_turn(edit self, owners_move: Move?) {
-  for at in 0..@cooks.size {
+  for at in List.filled_by(@cooks.size, at => at).sorted_by(at => @cooks[at].place_in_turn()) {
     cook = copy @cooks[at]
-    if cook.has_moved or cook.stages_left.is_empty() { continue }
+    if cook.has_moved or cook.unserved.is_empty() { continue }
 
     var move = Move.work
     if cook.station is none {
@@ -254,28 +321,50 @@ fn PlainRush.play_turn(edit self, owners_move: Move?) {
       :wait => false
     }
 
-    @cooks[at].has_just_waited = not is_made
-    if not is_made {
+    @cooks[at].has_just_waited = not is_made and cook.taken is not none
+    if not is_made and cook.taken is none {
+      @cooks[at].tally.idle += 1
+    } else if not is_made {
       @cooks[at].tally.waits += 1
       @waited_on.push(cook.square)
     }
   }
 
-  for edit cook in @cooks { cook.has_moved = false }
-  @turn += 1
+  @end_turn()
+  @start_turn()
 }
 
-fn PlainRush.is_over(self) -> Bool { @cooks.all(cook => cook.stages_left.is_empty()) }
+fn PlainRush.is_over(self) -> Bool { @cooks.all(cook => cook.unserved.is_empty()) }
+
+fn expect_same_orders(cook: Cook, plain: PlainCook) {
+  var stages_left = List<Stage>()
+  for at, task in cook.tasks {
+    is_left = at >= cook.second or (at >= cook.done and task.order == cook.tasks[cook.done].order)
+    if is_left and task.action is not :load(_) { stages_left.push(task.stage) }
+  }
+
+  expect stages_left == plain.unserved.flat_map(order => order.stages_left)
+  expect cook.has_task() == (plain.taken is not none)
+  if cook.has_task() { expect cook.task().order == plain.order().position }
+}
 
 fn expect_same(state: Rush, plain: PlainRush) {
   expect state.turn == plain.turn and state.is_over() == plain.is_over()
-  expect state.cooks.map(
-    cook => (Int(cook.number), cook.square, cook.tasks.size - cook.done, cook.tally)
-  ) == plain.cooks.map(cook => (cook.number, cook.square, Int(cook.stages_left.size), cook.tally))
+  expect state.cooks.map(cook => (Int(cook.number), cook.square, cook.tally))
+    == plain.cooks.map(cook => (cook.number, cook.square, cook.tally))
+  for at, cook in state.cooks { expect_same_orders(cook, plain.cooks[at]) }
+
+  for station in plain.stations {
+    expect state.bookings.dish_in(station.square, state.turn)
+        .map(dish => (Int(dish.order), dish.turns_left))
+      == station.dish.map(dish => (dish.order, dish.turns_to_cook))
+  }
+
   expect state.total() == Tally {
     steps: plain.stepped_on.size,
     waits: plain.waited_on.size,
     work: plain.cooks.sum(cook => cook.tally.work),
+    idle: plain.cooks.sum(cook => cook.tally.idle),
   }
 
   for square in state.wear.squares() {
@@ -287,11 +376,17 @@ fn expect_same(state: Rush, plain: PlainRush) {
   }
 }
 
-// Some of the six cooks get several orders, and some get none, who may include the owner.
+// Some of the six cooks get several orders, and some get none, who may include the owner. In a
+// third of the draws, no dish cooks alone.
 fn random_jobs(edit rng: random.Rng) -> Jobs {
+  cooking_share = rng.below(3)
   recipes = List.filled_by(3, at => {
     stages = List.filled_by(1 + rng.below(3), _ => {
-      Stage { station: ["Fridge", "Prep", "Oven", "Oven"][rng.below(4)], turns: 1 + rng.below(6) }
+      Stage {
+        station: ["Fridge", "Prep", "Oven", "Oven"][rng.below(4)],
+        turns: 1 + rng.below(6),
+        cooking: if rng.below(3) < cooking_share { 1 + rng.below(12) } else { none },
+      }
     })
 
     Recipe { name: "Dish {at}", stages }
