@@ -2,6 +2,7 @@
 import unicode
 import extra/term_ui as ui
 import extra/tui { Style }
+import ./bookings { Dish }
 import ./grid { Direction, Grid, Square }
 import ./layout { CookNumber, Layout, Tile }
 import ./rush { Rush, Wear }
@@ -86,6 +87,11 @@ fn floor_cell(wear: Wear) -> Cell {
   Cell { text, style: Style { color: :red, bold: true } }
 }
 
+fn full_station(station: Cell, dish: Dish) -> Cell {
+  mark = if dish.turns_left > 0 { "~" } else { "!" }
+  Cell { ..station, text: cut_to(cell_width - 1, station.text) + mark }
+}
+
 // The kitchen as it is now, with its worn paths. The squares in `goals` are marked.
 pub fn of_rush(state: Rush, goals: [Square] = []) -> Grid<Cell> {
   var cells = of_layout(state.room)
@@ -96,6 +102,8 @@ pub fn of_rush(state: Rush, goals: [Square] = []) -> Grid<Cell> {
       cells.set(square, goal)
     } else if state.room.is_floor(square) {
       cells.set(square, floor_cell(state.wear.at(square)))
+    } else if state.dish_in(square) is some(dish) {
+      cells.set(square, full_station(cells.at(square), dish))
     }
   }
 
@@ -124,14 +132,19 @@ pub fn legend() {
   ui.styled_text(runs, wraps: false)
 }
 
-// Cuts or pads text to the width of a square.
-fn fitted(text: Str) -> Text {
+fn cut_to(width: Size, text: Str) -> Text {
   var kept = ""
   for grapheme in unicode.graphemes(text) {
-    if tui.display_width(kept + grapheme) > cell_width { break }
+    if tui.display_width(kept + grapheme) > width { break }
     kept.add(grapheme)
   }
 
+  kept
+}
+
+// Cuts or pads text to the width of a square.
+fn fitted(text: Str) -> Text {
+  kept = cut_to(cell_width, text)
   kept + " ".repeat(cell_width - tui.display_width(kept))
 }
 

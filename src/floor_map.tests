@@ -53,4 +53,11 @@ test "a square gets darker with steps, and shows the turns lost on it" {
     == ["░9░", "░99", "99+"]
 }
 
+test "a full station keeps its mark, whatever its name" {
+  (name, start) = each(("Oven", "Ov"), ("P", "P"), ("冷蔵庫", "冷"), ("A冷", "A"))
+  (turns_left, mark) = each((1, "~"), (0, "!"))
+  expect full_station(Cell { text: name }, Dish { cook: 1, order: 0, turns_left }).text
+    == start + mark
+}
+
 expect fitted("冷蔵庫") == "冷 "

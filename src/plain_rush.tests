@@ -355,8 +355,7 @@ fn expect_same(state: Rush, plain: PlainRush) {
   for at, cook in state.cooks { expect_same_orders(cook, plain.cooks[at]) }
 
   for station in plain.stations {
-    expect state.bookings.dish_in(station.square, state.turn)
-        .map(dish => (Int(dish.order), dish.turns_left))
+    expect state.dish_in(station.square).map(dish => (Int(dish.order), dish.turns_left))
       == station.dish.map(dish => (dish.order, dish.turns_to_cook))
   }
 

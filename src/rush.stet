@@ -2,7 +2,7 @@
 // what comes of each, so the same rules bind every cook.
 part rush_terms
 
-import ./bookings { Booking, Bookings }
+import ./bookings { Booking, Bookings, Dish }
 import ./choices
 import ./cooks { Cook, Holdup, Tally }
 import ./grid { Direction, Grid, Square }
@@ -133,6 +133,8 @@ pub fn Rush.is_free(self, station: Square) -> Bool {
 
   @bookings.is_free(station, @turn) and @worker_at_door(station) is none
 }
+
+pub fn Rush.dish_in(self, station: Square) -> Dish? { @bookings.dish_in(station, @turn) }
 
 fn Rush.admits(self, station: Square, cook: Cook) -> Bool {
   @bookings.admits(station, @turn, cook.number, cook.task())

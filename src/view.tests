@@ -229,6 +229,12 @@ test "the owner's row has her own latest counts, and nobody else's" {
   expect not after(".".repeat(20) + "5", without_her).screen.contains("by hand")
 }
 
+test "both of the comparison's maps mark a station while it's full" {
+  plan = Plan { room: sketch(helpers.bakery), work: helpers.orders_of(["Bake"]) }
+  (turn, oven) = each((1, "Ove"), (2, "Ov~"), (7, "Ov~"), (8, "Ov!"), (9, "Ov!"), (10, "Ove"))
+  expect after("5r{".".repeat(turn)}", plan).screen.count(oven) == 2
+}
+
 test "there's no verdict until both layouts have served every dish" {
   expect after("{move_fridge}5{each("", "s")}r.....").screen.contains("Replaying: turn 5")
 }
