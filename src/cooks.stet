@@ -37,6 +37,8 @@ pub type Cook {
   pub readonly tally: Tally = Tally {},
   // Why their latest turn was a wait, if it was.
   pub readonly holdup: Holdup? = none,
+  // Whether that wait was for an order that they've now put aside.
+  pub readonly has_switched: Bool = false,
 }
   claim @done <= @second <= @tasks.size
   claim if @done < @tasks.size {
@@ -84,9 +86,13 @@ pub fn Cook.task(self) -> read Task {
   @tasks[@current()]
 }
 
+// The next task of each of their first two unserved orders.
+pub fn Cook.next_tasks(self) -> List<Task> { [@done, @second].filter_map(at => @tasks.get(at)) }
+
 pub fn Cook.turn_to(edit self, choice: Choice) {
   require not @is_working()
 
+  @has_switched = @holdup is not none and choice != @choice
   @choice = choice
 }
 

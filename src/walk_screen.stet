@@ -2,9 +2,10 @@
 import extra/term_ui as ui
 import extra/tui { Run, Style }
 import ./app { App }
-import ./cooks { Cook, Tally }
+import ./cooks { Cook, Holdup, Tally }
 import ./floor_map { FloorMap }
-import ./grid { Direction }
+import ./grid { Direction, Square }
+import ./jobs { Action, Task }
 import ./rush { Rush }
 import ./viewports { Scroll, Viewport }
 import ./walks { Walk }
@@ -81,15 +82,14 @@ table scroll_key(side: Direction) -> Char {
   :west  => 'H'
 }
 
+fn goals(state: Rush, cook: Cook) -> List<Square> {
+  state.room.work_squares(state.stations_for(cook))
+}
+
 fn kitchen(walk: Walk, edit scroll: Scroll) -> Viewport {
   state = walk.state
-  goals = if walk.owner() is some(cook) and cook.has_task() {
-    state.room.work_squares(state.stations_for(cook))
-  } else {
-    []
-  }
-
-  map = FloorMap { title: "Kitchen", cells: floor_map.of_rush(state, goals) }
+  marked = if walk.owner() is some(cook) and cook.has_task() { goals(state, cook) } else { [] }
+  map = FloorMap { title: "Kitchen", cells: floor_map.of_rush(state, marked) }
   shown = floor_map.show([map], state.lead().square, scroll)
   for side in Direction.all {
     if ui.is_pressed(:char(scroll_key(side))) { scroll = scroll.toward(side, shown) }
@@ -109,36 +109,74 @@ fn ticket(walk: Walk) {
 
   cook =
     walk.owner() else return ui.text("You have no tickets left. Hold Space to watch the others.")
-  if cook.is_idle() { return ui.text("You're idle.") }
+  if cook.is_idle() {
+    ui.text(idle_advice(cook))
+  } else {
+    stages(cook)
+    ui.label("")
+    ui.text(advice(walk.state, cook))
+  }
 
+  loaded_dishes(walk.state, cook)
+}
+
+fn stages(cook: Cook) {
   task = cook.task()
   ui.label("Order {task.order + 1}: {task.dish}", style: Style { bold: true })
+
+  // A stage that's loaded is listed once, and isn't ticked until it has been unloaded.
+  current = cook.current() + if task.action is :load(_) { 1 } else { 0 }
   var runs = List<Run>()
   for at, each in cook.tasks {
-    if each.order != task.order { continue }
+    if each.order != task.order or each.action is :load(_) { continue }
     if not runs.is_empty() { runs.push(Run { text: " > " }) }
     runs.push(
-      if at < cook.done {
+      if at < current {
         Run { text: "✓{each.stage.station}", style: ui.theme().muted }
       } else {
-        Run {
-          text: each.stage.line(),
-          style: if at == cook.done { widgets.good } else { Style {} },
-        }
+        Run { text: each.stage.line(), style: if at == current { widgets.good } else { Style {} } }
       }
     )
   }
 
   ui.styled_text(runs)
-  ui.label("")
-  ui.text(advice(walk.state, cook))
+}
+
+fn loaded_dishes(state: Rush, cook: Cook) {
+  dishes = cook.reach
+    .filter_map(station => state.dish_in(station))
+    .filter(dish => dish.cook == cook.number)
+  if not dishes.is_empty() { ui.label("") }
+  for task in cook.next_tasks() {
+    dish = dishes.first_where(each => each.order == task.order) else continue
+    progress = if dish.turns_left > 0 { "ready in {dish.turns_left}" } else { "ready" }
+    ui.text("{task.order + 1} {task.dish}: {progress}")
+  }
+}
+
+fn idle_advice(cook: Cook) -> Text {
+  reasons = cook.next_tasks().map(task => if task.action is :unload {
+    "order {task.order + 1} is cooking"
+  } else {
+    "order {task.order + 1} needs {task.stage.station}, which is full"
+  })
+
+  "You're idle: {reasons.join(", and ")}. Press . to pass a turn, or walk."
+}
+
+table verb(action: Action) -> Str {
+  :work    => "work at"
+  :load(_) => "load"
+  :unload  => "unload"
 }
 
 fn advice(state: Rush, cook: Cook) -> Text {
-  stage = cook.task().stage
+  Task { stage, action, .. } = cook.task()
   match state.outcome(cook, :work) {
     :keep_working => "Keep at it with Space: {stage.turns - cook.worked} to go."
-    :start_work(_) => "Press Space to work at {stage.station}."
+    :start_work(_) => "Press Space to {verb(action)} {stage.station}."
+    :wait(holdup) if holdup is not :wrong_station and not goals(state, cook).has(cook.square) =>
+      "This {stage.station} is full. Walk with the arrow keys to a ◆ by another."
     :wait(:station_in_use) => "{stage.station} is in use. Press . to wait."
     :wait(:open_door) => "An oven door is open over your square. Step off it, or press . to wait."
     :wait(:cook(number)) => "Cook {number} is working where the oven door opens. Press . to wait."
@@ -146,13 +184,28 @@ fn advice(state: Rush, cook: Cook) -> Text {
   }
 }
 
+// Why the cook has just waited, unless they're now idle, or it was about another order's station.
+fn current_holdup(cook: Cook) -> Holdup? {
+  is_about_station = cook.holdup is some(:station_in_use | :wrong_station)
+  if cook.is_idle() or (cook.has_switched and is_about_station) { none } else { cook.holdup }
+}
+
+table activity(action: Action) -> Str {
+  :work    => "at"
+  :load(_) => "loading"
+  :unload  => "unloading"
+}
+
 fn doing(cook: Cook) -> Text {
   if not cook.is_present() { return "finished" }
   if cook.is_idle() { return "idle" }
 
-  stage = cook.task().stage
-  if cook.is_working() { return "at {stage.station}, {cook.worked} of {stage.turns}" }
-  holdup = cook.holdup else return "heading for {stage.station}"
+  Task { stage, action, .. } = cook.task()
+  if cook.is_working() {
+    return "{activity(action)} {stage.station}, {cook.worked} of {stage.turns}"
+  }
+
+  holdup = current_holdup(cook) else return "heading for {stage.station}"
   match holdup {
     :open_door => "waiting for an oven door"
     :cook(number) => "waiting for cook {number}"
@@ -165,7 +218,7 @@ fn doing(cook: Cook) -> Text {
 fn crew_row(cook: Cook) {
   name = widgets.cook_name(cook.number)
   order = if cook.has_task() { "{cook.task().order + 1} {cook.task().dish}" } else { "" }
-  style = Style { color: if cook.holdup is none { :usual } else { :red } }
+  style = Style { color: if current_holdup(cook) is none { :usual } else { :red } }
   widgets.table_row(crew_columns, style, [name, order, doing(cook)] + counts(cook.tally))
 }
 

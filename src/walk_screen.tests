@@ -1,5 +1,5 @@
 import ./app { Plan }
-import ./helpers { one_each, screen_after }
+import ./helpers { bakery, one_each, orders_of, screen_after }
 import ./sample { sketch }
 
 fn played(keys: Str, plan: Plan) -> Text {
@@ -95,4 +95,68 @@ test "turns can be taken back" {
 
 test "a plan that can't be cooked says why" {
   expect after("l ", ["Wok"]).contains("There's no station named Wok.")
+}
+
+fn baking(orders: [Str] = ["Bake"], rows: [Str] = bakery) -> Plan {
+  Plan { room: sketch(rows), work: orders_of(orders) }
+}
+
+test "while her only dish cooks, she's idle and is told why" {
+  screen = played("aa", baking())
+  expect screen.contains("Ov~") and screen.contains("1 Bake: ready in 6")
+  expect screen.contains("1 (you) idle") and not screen.contains("◆")
+  expect screen.contains("You're idle: order 1 is") and screen.contains("cooking.")
+}
+
+test "a dish is ready, and its stage isn't ticked, until it has been unloaded" {
+  screen = played("a".repeat(each(8, 9)), baking())
+  expect screen.contains("Ov!") and screen.contains("1 Bake: ready\n")
+  expect screen.count("Oven*2+6") == 1 and not screen.contains("✓") and screen.contains(" ◆ ")
+
+  served = played("a".repeat(10), Plan { ..baking(), work: one_each(["Oven*2+6, Coffee"]) })
+  expect served.contains("✓Oven > Coffee") and not served.contains("ready")
+}
+
+test "the crew shows loading and unloading, and the advice names them" {
+  expect played("", baking()).contains("Press Space to load Oven.")
+  expect played("a", baking()).contains("Bake loading Oven, 1 of 2")
+  expect played("a".repeat(8), baking()).contains("Press Space to unload Oven.")
+  expect played("a".repeat(9), baking()).contains("Bake unloading Oven, 1 of 2")
+}
+
+test "the ticket follows the order that she takes" {
+  plan = baking(["Bake Bake Tea"])
+  expect played("aa", plan).contains("order 2 needs Oven") and played("aa", plan).contains("full.")
+
+  screen = played("a".repeat(12), plan)
+  expect screen.contains("Order 3: Tea") and screen.contains("2 Bake: ready in 6")
+}
+
+test "neither a ◆ nor the advice sends her to a station that's full with another order" {
+  plan = baking(["Bake Bake"], ["v###v", ".1..."])
+  expect played("aa", plan).contains("═══(1) ◆ │")
+    and played("aa", plan).contains("This Oven is full.")
+  expect played("aa ", plan).contains("2 Bake waiting for Oven 0 1 2")
+  expect played("aaa", plan).contains("═══ (1) ◆ │")
+
+  screen = played("a".repeat(9), plan)
+  expect screen.contains("│ ◆ (1) · │") and screen.contains("│Ov!█████████Ov~│")
+  expect screen.contains("1 Bake: ready\n") and screen.contains("2 Bake: ready in 3")
+}
+
+test "only her own dishes are listed" {
+  screen = played("aaa", baking(["Bake", "Bake Tea"], ["v####", ".2.1.", "####C"]))
+  expect screen.contains("Ov~") and screen.contains("1 (you) idle") and not screen.contains("ready")
+}
+
+test "she waits to unload for the cook who's working in front of the oven" {
+  plan = baking(["Bake", "Brew"], ["#v##", "1..2", "#C##"])
+  turn = each(8..=15)
+  expect played("a".repeat(turn), plan).contains("waiting for cook 2") == (9 <= turn <= 14)
+}
+
+test "a wait for one order isn't blamed on the station of the next" {
+  plan = baking(["Stew Tea", "Brew"], ["G1C2"])
+  expect played("aaa", plan).contains("2 Tea waiting for Coffee 0 2 1")
+  expect played("aaaa", plan).contains("1 Stew heading for Grill 0 3 1")
 }
