@@ -11,14 +11,22 @@ import ./viewports { Scroll, Viewport }
 import ./walks { Walk }
 import ./widgets
 
-const crew_columns = [
-  ui.TableColumn { title: "Cook", width: :fixed(7) },
-  ui.TableColumn { title: "Order", width: :fixed(14) },
-  ui.TableColumn { title: "Doing" },
-  ui.TableColumn { title: "Steps", width: :fixed(7), align: :right },
-  ui.TableColumn { title: "Waits", width: :fixed(7), align: :right },
-  ui.TableColumn { title: "Work", width: :fixed(7), align: :right },
-]
+fn crew_columns(total: Tally) -> List<ui.TableColumn> {
+  [
+    ui.TableColumn { title: "Cook", width: :fixed(7) },
+    ui.TableColumn { title: "Order", width: :fixed(14) },
+    ui.TableColumn { title: "Doing" },
+    count_column("Steps", total.steps),
+    count_column("Waits", total.waits),
+    count_column("Work", total.work),
+    count_column("Idle", total.idle),
+  ]
+}
+
+// It grows only when its total does, to leave room for what the cooks are doing.
+fn count_column(title: Str, total: Int) -> ui.TableColumn {
+  ui.TableColumn { title, width: :fixed(max("{total}".size, 5)), align: :right }
+}
 
 // Returns whether the map is cut off.
 pub fn show(edit state: App, edit scroll: Scroll) -> Bool {
@@ -215,20 +223,23 @@ fn doing(cook: Cook) -> Text {
   }
 }
 
-fn crew_row(cook: Cook) {
+fn crew_row(columns: [ui.TableColumn], cook: Cook) {
   name = widgets.cook_name(cook.number)
   order = if cook.has_task() { "{cook.task().order + 1} {cook.task().dish}" } else { "" }
   style = Style { color: if current_holdup(cook) is none { :usual } else { :red } }
-  widgets.table_row(crew_columns, style, [name, order, doing(cook)] + counts(cook.tally))
+  widgets.table_row(columns, style, [name, order, doing(cook)] + counts(cook.tally))
 }
 
-fn counts(tally: Tally) -> List<Text> { ["{tally.steps}", "{tally.waits}", "{tally.work}"] }
+fn counts(tally: Tally) -> List<Text> {
+  ["{tally.steps}", "{tally.waits}", "{tally.work}", "{tally.idle}"]
+}
 
 fn crew(state: Rush) {
+  columns = crew_columns(state.total())
   ui.panel("After turn {state.turn}", () => {
-    widgets.table_head(crew_columns)
-    widgets.table_body(state.cooks.size, at => crew_row(state.cooks[at]))
+    widgets.table_head(columns)
+    widgets.table_body(state.cooks.size, at => crew_row(columns, state.cooks[at]))
     labels: List<Text> = ["All", "", ""]
-    widgets.fixed_row(crew_columns, Style { bold: true }, labels + counts(state.total()))
+    widgets.fixed_row(columns, Style { bold: true }, labels + counts(state.total()))
   })
 }

@@ -160,3 +160,28 @@ test "a wait for one order isn't blamed on the station of the next" {
   expect played("aaa", plan).contains("2 Tea waiting for Coffee 0 2 1")
   expect played("aaaa", plan).contains("1 Stew heading for Grill 0 3 1")
 }
+
+const left = "\x1b[D"
+
+test "idle turns are counted, and she may spend them walking to the door's other side" {
+  automatic = played("a".repeat(10), baking())
+  expect automatic.contains("Steps Waits Work Idle") and automatic.contains("All 0 0 4 6 │")
+
+  keys = "  {left} {left}{left}..  "
+  by_hand = played(keys, baking())
+  expect by_hand.contains("finished 2 0 4 4 │") and by_hand.contains("After turn 10")
+
+  taken_back = played(keys + "\x7f".repeat(3), baking())
+  expect taken_back.contains("Ov~") and taken_back.contains("1 Bake: ready in 1")
+}
+
+test "Space, . and a each pass an idle turn, as does walking into a door or a cook" {
+  plan = baking(["Bake", "Brew"], ["#v###", "..12C"])
+  expect played("aa{each(" ", ".", "a", "h", "l")}", plan).contains("1 (you) idle 0 0 2 1 │")
+  expect played("aak", plan).contains("After turn 2")
+}
+
+test "the crew's columns hold large counts whole" {
+  columns = crew_columns(Tally { steps: 99_999, idle: 1_234_567 })
+  expect columns[3].width is :fixed(5) and columns[6].width is :fixed(7)
+}
