@@ -8,15 +8,21 @@ import ./floor_map { FloorMap }
 import ./viewports { Scroll, Viewport }
 import ./widgets
 
-const columns = [
-  ui.TableColumn { title: "Cook" },
-  ui.TableColumn { title: "Steps before", width: :fixed(12), align: :right },
-  ui.TableColumn { title: "now", width: :fixed(7), align: :right },
-  ui.TableColumn { title: "change", width: :fixed(7), align: :right },
-  ui.TableColumn { title: "Waits before", width: :fixed(15), align: :right },
-  ui.TableColumn { title: "now", width: :fixed(7), align: :right },
-  ui.TableColumn { title: "change", width: :fixed(7), align: :right },
-]
+// The heading takes two lines, to fit 80 columns.
+const groups: List<Text> = ["", "Steps", "", "", "Waits", "", "", "Idle", "", ""]
+
+// Each count's column is as wide as its longest entry in these rows.
+fn columns_for(rows: [List<Text>]) -> List<ui.TableColumn> {
+  var columns: List<ui.TableColumn> = [ui.TableColumn { title: "Cook" }]
+  for at in 1..groups.size {
+    var width: Size = "before".size
+    for cells in rows { width = max(width, cells[at].size) }
+    title = ["before", "now", "change"][(at - 1) % 3]
+    columns.push(ui.TableColumn { title, width: :fixed(width), align: :right })
+  }
+
+  columns
+}
 
 // Even skipping to the end goes a few turns at a time, so that keys work during a long rush.
 table Pace | period: Duration | turns: Size {
@@ -108,17 +114,21 @@ fn results(state: App, comparison: Comparison) {
   before = comparison.before
   after = comparison.after
   orders = state.plan.work.orders.size.with_noun("order", "orders")
-  ui.panel("The same {orders}, with every cook on autopilot", () => {
-    widgets.table_head(columns)
-    widgets.table_body(before.cooks.size, at => {
-      cook = before.cooks[at]
-      widgets.table_row(columns, Style {}, row("{cook.number}", cook.tally, after.cooks[at].tally))
-    })
+  crew = List.filled_by(before.cooks.size, at => {
+    row("{before.cooks[at].number}", before.cooks[at].tally, after.cooks[at].tally)
+  })
 
-    widgets.fixed_row(columns, Style { bold: true }, row("All", before.total(), after.total()))
-    (earlier, later) = (state.walked_in(before.room), state.walked_in(after.room))
+  total = row("All", before.total(), after.total())
+  (earlier, later) = (state.walked_in(before.room), state.walked_in(after.room))
+  by_hand = row("1, by hand", earlier, later)
+  columns = columns_for(crew + [total, by_hand])
+  ui.panel("The same {orders}, with every cook on autopilot", () => {
+    widgets.fixed_row(columns, ui.theme().muted, groups)
+    widgets.table_head(columns)
+    widgets.table_body(crew.size, at => widgets.table_row(columns, Style {}, crew[at]))
+    widgets.fixed_row(columns, Style { bold: true }, total)
     if earlier is not none or later is not none {
-      widgets.fixed_row(columns, ui.theme().muted, row("1, by hand", earlier, later))
+      widgets.fixed_row(columns, ui.theme().muted, by_hand)
     }
   })
 
@@ -126,7 +136,10 @@ fn results(state: App, comparison: Comparison) {
 }
 
 fn row(title: Text, before: Tally?, after: Tally?) -> List<Text> {
-  [title] + counts(before?.steps, after?.steps) + counts(before?.waits, after?.waits)
+  [title]
+    + counts(before?.steps, after?.steps)
+    + counts(before?.waits, after?.waits)
+    + counts(before?.idle, after?.idle)
 }
 
 fn counts(before: Int?, after: Int?) -> List<Text> {

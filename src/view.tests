@@ -221,7 +221,7 @@ test "the comparison shows each cook's own counts, and each layout's own worn pa
 
 test "the owner's row has her own latest counts, and nobody else's" {
   screen = after(".aaaaaar..aaaaaa5", second_grill()).screen
-  expect screen.contains("1, by hand 1 2 │")
+  expect screen.contains("1, by hand 1 2 0 │")
 
   var without_her = second_grill()
   without_her.work.orders[0].cook = 3
@@ -233,6 +233,29 @@ test "both of the comparison's maps mark a station while it's full" {
   plan = Plan { room: sketch(helpers.bakery), work: helpers.orders_of(["Bake"]) }
   (turn, oven) = each((1, "Ove"), (2, "Ov~"), (7, "Ov~"), (8, "Ov!"), (9, "Ov!"), (10, "Ove"))
   expect after("5r{".".repeat(turn)}", plan).screen.count(oven) == 2
+}
+
+test "the comparison shows the idle turns that a second oven saves" {
+  pizza = "3\r{erase_line}Pizza: Fridge, Prep*2, Oven*2+120, Pass\r"
+  cafe = Plan { room: sample.cafe(), work: sample.dinner() }
+  var state = App.new(after("{pizza}5b2llllsOven\rd", cafe).plan)
+  var view = View.new(state)
+  state.advance_comparison(1000)
+  screen =
+    screen_after("5", (edit provider) => with ui.View = edit provider { view.show(edit state) })
+  expect screen.contains(
+    "│ Steps Waits Idle │\n│Cook before now change before now change before now change │"
+  )
+  expect screen.contains("All 438 462 +24 32 29 -3 1470 697 -773 │") and marks(screen) == ""
+  expect screen.contains(
+    "Now: 24 more steps and 3 fewer waits. Done on turn 448, against 702 before."
+  )
+}
+
+test "the owner's row has her idle turns" {
+  plan = Plan { room: sketch(helpers.bakery), work: helpers.orders_of(["Bake"]) }
+  keys = "{"a".repeat(10)}2x1  ..hh..  5"
+  expect after(keys, plan).screen.contains("1, by hand 0 2 +2 0 0 0 6 4 -2 │")
 }
 
 test "there's no verdict until both layouts have served every dish" {
