@@ -9,11 +9,11 @@ import ./grid { Direction, Grid, Square }
 import ./routes { distance, leads_closer }
 import ./rush { Move, Rush }
 
-// Any of these cooks who's on the square has a higher number, and isn't in the middle of a task.
+// Any of these cooks who's on the square comes after this one, and isn't in the middle of a task.
 spec fn all_yield(others: [Cook], cook: Cook, square: Square) -> Bool {
   every other in others {
     if other.is_present() and other.square == square {
-      other.number > cook.number and other.worked == 0
+      rush.comes_before(cook, other) and other.worked == 0
     }
   }
 }
@@ -76,7 +76,7 @@ fn all_goals(state: Rush, cook: Cook) -> List<Square> {
   claim every square: Square {
     result.has(square)
       == (state.room.is_floor(square)
-        and any station: Square { rush.serves(state.room, station, cook, square) })
+        and any station: Square { rush.is_goal(state, station, cook, square) })
   }
 
   state.room.work_squares(state.stations_for(cook))
@@ -131,6 +131,13 @@ fn follow(state: Rush, cook: Cook, directions: [Direction]) -> Move {
 }
 
 pub fn choose(state: Rush, cook: Cook) -> Move {
+  // An idle colleague stays put.
+  claim if cook.choice is :neither { result is :wait } else { result == pursue_task(state, cook) }
+
+  if cook.is_idle() { :wait } else { pursue_task(state, cook) }
+}
+
+fn pursue_task(state: Rush, cook: Cook) -> Move {
   spec free_steps = routes.distances(open_squares(state, cook), free_goals(state, cook))
   spec open_steps = routes.distances(open_squares(state, cook), all_goals(state, cook))
   spec queue_steps = routes.distances(state.room.empty_floor(), all_goals(state, cook))
@@ -145,11 +152,11 @@ pub fn choose(state: Rush, cook: Cook) -> Move {
   }
 
   // A layout is never charged a wait because a colleague walked into a counter, worked in the wrong
-  // place or stood idle.
+  // place or stood still for no reason.
   claim if cook.worked == 0 {
     match result {
       :step(direction) => state.room.is_floor(cook.square.toward(direction))
-      :work => any station: Square { rush.serves(state.room, station, cook, cook.square) }
+      :work => any station: Square { rush.is_goal(state, station, cook, cook.square) }
       :work_at(_) | :wait => false
     }
   }
@@ -161,7 +168,6 @@ pub fn choose(state: Rush, cook: Cook) -> Move {
   }
 
   if cook.is_working() { return :work }
-  if cook.is_idle() { return :wait }
 
   is_open = open_squares(state, cook)
   if routes.first_steps(is_open, free_goals(state, cook), cook.square) is some(directions) {

@@ -41,6 +41,8 @@ pub type Cook {
   pub readonly has_switched: Bool = false,
 }
   claim @done <= @second <= @tasks.size
+  claim jobs.are_in_stack_order(@tasks[..])
+  claim every at in @second..@tasks.size { @tasks[at].order != @tasks[@done].order }
   claim if @done < @tasks.size {
     @current() < @tasks.size and @worked < @tasks[@current()].stage.turns
   } else {
@@ -49,18 +51,45 @@ pub type Cook {
 
   claim if @choice is :neither { @worked == 0 }
 
+// What's left is the rest of the first unserved order, and everything from `second` on.
+pub spec fn has_finished(cook: Cook, at: Int) -> Bool {
+  at < cook.done or (at < cook.second and cook.tasks[at].order != cook.tasks[cook.done].order)
+}
+
+// The turn of work went into the first unfinished task of its order. That task is finished just if
+// it has now had all of its turns, and no other is.
+pub spec fn has_worked_once(before: Cook, after: Cook) -> Bool {
+  current = before.current()
+  task = before.tasks.get(current) else return false
+  is_last_turn = before.worked + 1 == task.stage.turns
+  after.worked == (if is_last_turn { 0 } else { before.worked + 1 })
+    and every at, each in before.tasks {
+      if each.order == task.order { has_finished(before, at) == (at < current) }
+    }
+    and every at in 0..before.tasks.size {
+      has_finished(after, at) == (has_finished(before, at) or (at == current and is_last_turn))
+    }
+}
+
 pub fn Cook.new(
   number: CookNumber,
   square: Square,
   take tasks: List<Task>,
   take reach: List<Square>,
 ) -> Cook {
+  proved require jobs.are_in_stack_order(tasks)
+
   second = end_of_order(tasks, 0)
   Cook { number, square, tasks: Frozen.of(tasks), reach: Frozen.of(reach), second }
 }
 
 // The position just past the last task of the order that has a task at this one.
 fn end_of_order(tasks: [Task], at: Size) -> Size {
+  require at <= tasks.size
+  claim at <= result <= tasks.size
+  claim every each in at..result { tasks[each].order == tasks[at].order }
+  claim if result < tasks.size { tasks[result].order != tasks[at].order }
+
   var end = at
   while end < tasks.size and tasks[end].order == tasks[at].order { end += 1 }
   end
@@ -91,6 +120,7 @@ pub fn Cook.next_tasks(self) -> List<Task> { [@done, @second].filter_map(at => @
 
 pub fn Cook.turn_to(edit self, choice: Choice) {
   require not @is_working()
+  require choice is not :second or @second < @tasks.size
 
   @has_switched = @holdup is not none and choice != @choice
   @choice = choice
@@ -114,6 +144,10 @@ pub fn Cook.idle(edit self) {
 
 pub fn Cook.work(edit self) {
   require @has_task()
+  claim has_worked_once(old self, self)
+  claim if @worked > 0 {
+    @choice == old @choice and @current() == (old self).current()
+  }
 
   if @worked + 1 < @task().stage.turns { @worked += 1 } else { @finish_task() }
   @tally.work += 1

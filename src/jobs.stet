@@ -113,8 +113,14 @@ spec fn visits_for(tasks: [Task], position: Int) -> [(Stage, Action)] {
   tasks.filter(task => task.order == position).map(task => (task.stage, task.action))
 }
 
-// These are tasks of the cook's own orders, one order at a time from the top of the stack. Each of
-// those orders has every stage of its recipe once, in recipe order.
+pub spec fn are_in_stack_order(tasks: [Task]) -> Bool {
+  every i in 0..tasks.size {
+    every j in 0..i { tasks[j].order <= tasks[i].order }
+  }
+}
+
+// These are tasks of the cook's own orders, listed an order at a time from the top of the stack.
+// Each of those orders has every stage of its recipe once, in recipe order.
 pub spec fn are_tasks_of(work: Jobs, cook: Int, tasks: [Task]) -> Bool {
   opaque
 
@@ -123,7 +129,7 @@ pub spec fn are_tasks_of(work: Jobs, cook: Int, tasks: [Task]) -> Bool {
       and work.orders[task.order].cook == cook
       and work.orders[task.order].dish == task.dish
   }
-    and every i in 1..tasks.size { tasks[i - 1].order <= tasks[i].order }
+    and are_in_stack_order(tasks)
     and every position, order in work.orders {
       if order.cook == cook {
         visits_for(tasks, position) == visits_of(stages_of(work.recipes, order.dish))
@@ -149,7 +155,7 @@ fn Recipe.visits(self) -> List<(Stage, Action)> {
 
 // All that one cook has to do: their orders from the top of the stack, each in recipe order.
 pub fn Jobs.tasks_for(self, cook: CookNumber) -> List<Task> {
-  claim are_tasks_of(self, cook, result)
+  claim are_tasks_of(self, cook, result) and are_in_stack_order(result)
 
   var tasks = List<Task>()
   for position, order in @orders {

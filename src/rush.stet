@@ -66,6 +66,7 @@ pub fn Rush.new(room: Layout, work: Jobs) -> Rush {
     every at, cook in result.cooks {
       cook.number == work.cooks()[at]
         and cook.tasks[..] == work.tasks_for(cook.number)
+        and cook.reach[..] == choices.stations_in_reach(room, cook.square)
         and cook.done == 0
         and cook.tally == Tally {}
     }
@@ -77,6 +78,8 @@ pub fn Rush.new(room: Layout, work: Jobs) -> Rush {
   readiness.check(room, work)
   var crew = List<Cook>()
   for number in work.cooks() {
+    invariant every cook in crew { has_just_come_in(room, cook) }
+
     start = room.start_of(number) else panic("a ready layout has every cook")
     crew.push(
       Cook.new(number, start, work.tasks_for(number), choices.stations_in_reach(room, start))
@@ -84,12 +87,9 @@ pub fn Rush.new(room: Layout, work: Jobs) -> Rush {
   }
 
   (width, height) = (room.tiles.width, room.tiles.height)
-  Rush {
-    room,
-    cooks: crew,
-    wear: grid.filled(width, height, Wear {}),
-    bookings: Bookings.new(width, height),
-  }
+  booked = Bookings.new(width, height)
+  take_orders(edit crew, room, booked, 0)
+  Rush { room, cooks: crew, wear: grid.filled(width, height, Wear {}), bookings: booked }
 }
 
 // The position in `cooks` of whoever moves next, or none once every dish is served.
@@ -143,6 +143,13 @@ fn Rush.admits(self, station: Square, cook: Cook) -> Bool {
 // The stations for the cook to head for: the one with the dish that they're to unload, or else any
 // of the right name that isn't full.
 pub fn Rush.stations_for(self, cook: Cook) -> List<Square> {
+  require cook.has_task()
+  claim every station: Square {
+    result.has(station)
+      == (@room.is_station(station, cook.task().stage.station)
+        and bookings.is_admitted(@bookings.all, station, @turn, cook.number, cook.task()))
+  }
+
   @room.stations_named(cook.task().stage.station).filter(station => @admits(station, cook))
 }
 
@@ -189,6 +196,7 @@ fn Rush.step_outcome(self, cook: Cook, direction: Direction) -> Outcome {
 }
 
 fn Rush.work_outcome(self, cook: Cook, chosen: Square?) -> Outcome {
+  require cook.has_task()
   claim if result is :start_work(station) {
     (chosen is none or chosen == station) and can_begin_at(self, cook, station)
   } else {
@@ -223,6 +231,12 @@ fn Rush.work_outcome(self, cook: Cook, chosen: Square?) -> Outcome {
 // A cook who has begun a task stays until it's finished, whatever the move. An idle cook may walk,
 // and never waits.
 pub fn Rush.outcome(self, cook: Cook, move: Move) -> Outcome {
+  claim (result is :keep_working) == (cook.worked > 0)
+  claim if result is :idle { cook.choice is :neither }
+  claim if result is :wait(_) { cook.choice is not :neither }
+  claim if result is :start_work(station) { can_begin_at(self, cook, station) }
+  claim if result is :squeeze(other) { other < @cooks.size and can_pass(self, cook, @cooks[other]) }
+
   if cook.is_working() { return :keep_working }
   if cook.is_idle() {
     :step(direction) = move else return :idle
@@ -240,6 +254,37 @@ pub fn Rush.outcome(self, cook: Cook, move: Move) -> Outcome {
 
 // Plays the next cook's move. One that isn't possible costs them a wait, or an idle turn.
 pub fn Rush.play(edit self, move: Move) {
+  // Beyond that move, all that happens is that the cooks take their orders if a turn has started.
+  spec moved = after_move(old self, move)
+  claim @room == moved.room and @turn == moved.turn and @cooks.size == moved.cooks.size
+  claim identical(@bookings, moved.bookings)
+  claim every at, cook in @cooks {
+    if @turn > old @turn {
+      has_taken_order(@room, @bookings, @turn, moved.cooks[at], cook)
+    } else {
+      identical(cook, moved.cooks[at])
+    }
+  }
+
+  claim @room == old @room and have_same_jobs(self, old self)
+  claim if @turn == old @turn {
+    not @is_over()
+  } else {
+    @turn == old @turn + 1 and is_between_turns(self)
+  }
+
+  turn = @turn
+  @make_move(move)
+  if @turn > turn { take_orders(edit @cooks, @room, @bookings, @turn) }
+}
+
+spec fn after_move(state: Rush, move: Move) -> Rush {
+  var moved = state
+  moved.make_move(move)
+  moved
+}
+
+fn Rush.make_move(edit self, move: Move) {
   claim @room == old @room and @cooks.size == old @cooks.size
   claim every at, cook in @cooks { keeps_to_recipe(@room, (old @cooks)[at], cook) }
   claim every at, cook in @cooks { moves_legally(old self, (old @cooks)[at], cook) }
@@ -262,6 +307,16 @@ pub fn Rush.play(edit self, move: Move) {
 
   claim @turn
     == old @turn + if any cook in @cooks { has_yet_to_move(cook, old @turn) } { 0 } else { 1 }
+
+  // Nobody becomes idle or stops being so, and only finishing a task ends a choice of order.
+  claim every at, cook in @cooks {
+    before = (old @cooks)[at]
+    if has_advanced(before, cook) and cook.worked == 0 {
+      cook.choice is not :neither
+    } else {
+      cook.choice == before.choice
+    }
+  }
 
   // All work is done under a booking, and a booking is made only for a task that's begun, at a
   // station that the move asked for.
@@ -301,13 +356,13 @@ pub fn Rush.play(edit self, move: Move) {
     :idle => @cooks[mover].idle()
   }
 
-  if first_to_move(@cooks, @turn) is none {
-    @turn += 1
-    take_orders(edit @cooks, @room, @bookings, @turn)
-  }
+  if first_to_move(@cooks, @turn) is none { @turn += 1 }
 }
 
 fn take_orders(edit crew: List<Cook>, room: Layout, booked: Bookings, turn: Size) {
+  claim crew.size == old crew.size
+  claim every at, cook in crew { has_taken_order(room, booked, turn, (old crew)[at], cook) }
+
   for edit cook in crew {
     if cook.is_present() and not cook.is_working() {
       cook.turn_to(choices.next_order(room, booked, turn, cook))

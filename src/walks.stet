@@ -49,6 +49,13 @@ pub fn Walk.play(edit self, move: Move) {
 
   turn = @state.turn
   while @state.turn == turn and @state.mover() is some(mover) {
+    invariant is_same_rush(@state, old @state)
+    invariant if @state.turn == turn {
+      not @state.is_over()
+    } else {
+      @state.turn == turn + 1 and rush.is_between_turns(@state)
+    }
+
     cook = @state.cooks[mover]
     made = if cook.number == 1 { move } else { autopilot.choose(@state, cook) }
     @state.play(made)
