@@ -49,6 +49,7 @@ pub fn Walk.play(edit self, move: Move) {
 
   turn = @state.turn
   while @state.turn == turn and @state.mover() is some(mover) {
+    // Whoever moves, the layout and the jobs stay the same.
     invariant is_same_rush(@state, old @state)
     invariant if @state.turn == turn {
       not @state.is_over()
