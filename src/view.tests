@@ -367,6 +367,23 @@ test "the sample cafe fits, so it has no marks and scrolling changes nothing" {
   expect after("{setup}{keys}", cafe) == typed
 }
 
+test "however she walks among dishes that cook alone, the screens show each turn" (seed: u32) {
+  room = sketch(["v#G#v", ".1.2.", "G.3.C"])
+  work = helpers.orders_of(["Bake Stew Bake Tea", "Stew Bake Brew", "Bake Stew"])
+  var rng = random.new(seed), state = App.new(Plan { room, work })
+  var view = View.new(state), session = ui.Session.new((80, 24))
+  for _ in 0..60 {
+    session.send_keys(["h", "j", "k", "l", " ", ".", "\x7f"].get(rng.below(18)) else "a")
+    screen = session
+      .render((edit provider) => with ui.View = edit provider { view.show(edit state) })
+      .text()
+    :ready(walk) = state.walk else panic("it can cook the orders")
+    is_idle = walk.owner()?.is_idle() == true
+    expect screen.contains("After turn {walk.state.turn} ")
+    expect screen.contains("You're idle") == is_idle and not (is_idle and screen.contains("◆"))
+  }
+}
+
 test "no keys break a screen of any size, and undo gets the plan back" (seed: u32) {
   var rng = random.new(seed), state = App.new(galley())
   var view = View.new(state), session = ui.Session.new((80, 24))

@@ -144,6 +144,12 @@ test "neither a ◆ nor the advice sends her to a station that's full with anoth
   expect screen.contains("1 Bake: ready\n") and screen.contains("2 Bake: ready in 3")
 }
 
+test "walking into a station that's full with her other order costs a wait" {
+  plan = baking(["Stew Stew"], ["G1G"])
+  expect played("hh", plan).contains("2 Stew waiting for Grill 0 1 1 0")
+  expect played("h{each(" ", "l")}", plan).contains("Gr~(1)Gr~")
+}
+
 test "only her own dishes are listed" {
   screen = played("aaa", baking(["Bake", "Bake Tea"], ["v####", ".2.1.", "####C"]))
   expect screen.contains("Ov~") and screen.contains("1 (you) idle") and not screen.contains("ready")

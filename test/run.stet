@@ -41,8 +41,9 @@ fn play(steps: [(Str, Str)]) {
   if not exec.wait_for_end(child) is :exited(0) { panic("it didn't end cleanly") }
 }
 
-// A hotel's kitchen of 40 by 30 squares, with rows of counters, 12 cooks and 500 orders.
-fn hotel() -> Text {
+// A hotel's kitchen of 40 by 30 squares, with rows of counters, 12 cooks and 500 orders. `cooking`
+// goes after the first stage of each recipe.
+fn hotel(cooking: Str = "") -> Text {
   rows = List.filled_by(
     30,
     y => "\"{(if y % 3 == 2 { ".########." } else { ".........." }).repeat(4)}\"",
@@ -53,7 +54,8 @@ fn hotel() -> Text {
   })
 
   cooks = List.filled_by(12, at => "\{\"number\": {at + 1}, \"x\": {at}, \"y\": 0}")
-  recipes = List.filled_by(7, at => "\"D{at}: S{at}*2, S{(at + 3) % 8}*4, S{(at + 5) % 8}, S8\"")
+  recipes =
+    List.filled_by(7, at => "\"D{at}: S{at}*2{cooking}, S{(at + 3) % 8}*4, S{(at + 5) % 8}, S8\"")
   orders = List.filled_by(500, at => "\{\"dish\": \"D{at % 7}\", \"cook\": {at % 12 + 1}}")
   layout = "\"rows\": [{rows.join(",")}], \"stations\": [{stations.join(",")}], \"cooks\": [{cooks.join(",")}]"
   "\{\"layout\": \{{layout}}, \"recipes\": [{recipes.join(",")}], \"orders\": [{orders.join(",")}]}"
@@ -77,4 +79,8 @@ fn main() {
     ("5", "The layouts are the same."),
     ("l".repeat(40) + "k".repeat(30) + "jjj", "S3"),
   ])
+
+  // With the longest cooking time, this replay has some 80,000 turns.
+  io.save("plan.json", hotel("+999"))
+  play([("a".repeat(100), "You're idle"), ("5", "The layouts are the same.")])
 }
