@@ -31,6 +31,7 @@ The maps:
   out b and s during a replay, though they still work. Layout has no scrolling keys to name.
 - Walk's map follows the lowest number who's still in the kitchen, and both of Compare's follow that
   cook in Now. Layout's always follows its cursor.
+- A full station shows the first two columns of its name, and then ~ or !.
 - Compare's maps have the same square at their top left, except that a smaller room's stops at its
   own walls.
 - Scrolling moves one square from what's shown, and stops at the walls. The view is within the room

@@ -15,7 +15,7 @@ screen, and q quits.
 |-|-|
 | 1 Walk | Arrows or h, j, k, l walk cook (1). Space works from a ◆, and . waits. a makes the move that a colleague would, Backspace takes a turn back, and r restarts. H, J, K, L scroll the map. |
 | 2 Layout | Enter picks a thing up and puts it down. s adds a station, d gives it an oven door, c adds a cook, Space a counter, and x clears. [ ] - + move the walls. |
-| 3 Recipes | a adds one, such as `Toast: Fridge, Grill*3, Pass`, where the grill takes three turns. Enter edits, and x removes. |
+| 3 Recipes | a adds one, such as `Toast: Fridge, Grill*3, Pass`, where the grill takes three turns. `Oven*2+120` leaves a dish to cook. Enter edits, and x removes. |
 | 4 Orders | a adds one, Left and Right choose its dish, c its cook, and [ ] its place. x removes it. |
 | 5 Compare | r replays both layouts side by side. b makes the current one the baseline, and s swaps the two. Arrows or h, j, k, l scroll both maps. |
 
@@ -31,17 +31,31 @@ squares left of Prep. Then press 5:
     Now: 154 fewer steps and 5 more waits. Done on turn 142, against 172 before.
 
 ## How a rush goes
-- In each turn, every cook takes a step, works or waits. They move in order of their numbers.
+- In each turn, every cook takes a step, works, waits or is idle. They move in order of their numbers,
+  but idle cooks come after all the others.
 - A cook works from beside a station, and a station serves one cook at a time.
 - An oven's door covers the square in front of it, and the cook stands beside that square. It's open
   during the work and for two turns after.
 - **Nobody works under an open door.** A cook can't begin a task there, and an oven counts as in use
   in every turn in which a cook works on its door's square.
 - **The higher number yields,** unless they're in the middle of a task. So a colleague takes the
-  shortest route that avoids open doors, cooks at work and lower numbers. If there's none, they walk
-  up to what's in the way and queue.
+  shortest route that avoids open doors, cooks at work and anyone else who won't yield. If there's
+  none, they walk up to what's in the way and queue.
 - After a turn of waiting, a cook can squeeze past one who yields. They trade places, for a step each.
 - In a comparison, cook 1 is walked like a colleague, so only the layouts differ.
+
+## Dishes that cook alone
+`Oven*2+120` is two turns of work to load, 120 of cooking alone, and two to unload. Any station allows
+it, and both numbers go from 1 to 999.
+- Loading and unloading are each a task, with the usual rules for doors. Only its own cook unloads a
+  dish, at that very station. It never burns.
+- A station is **full** from the turn after loading through the last turn of unloading. The maps show
+  Ov~ while it cooks and Ov! once it's ready. Colleagues neither head for it nor queue at it.
+- As each turn starts, a cook who isn't in the middle of a task looks at their first two unserved
+  orders. They take the first that's ready to unload, or else the first that isn't cooking and has a
+  station in reach that isn't full. With neither, they're **idle**. This binds you too.
+- **Idle cooks yield to all the others,** whatever their numbers. A colleague stays put, and you may
+  walk, unless you've been squeezed past in that turn. Standing still counts as idle, and not as a wait.
 
 ## What's proved, and what's only tested
 Proved, for any moves in any kitchen:
@@ -52,13 +66,18 @@ Proved, for any moves in any kitchen:
 - A station serves one cook at a time. An oven's door is open during the work and for two turns
   after, and a square is clear only once every door onto it has shut.
 - In no turn does a cook work on a square that an open oven door covers.
+- A station holds one dish at most. After a loading, the next task there is that dish's unloading, by
+  its own cook, after its whole cooking time. Nothing else is ever unloaded.
+- As each turn starts, each cook who isn't in the middle of a task takes an order by the rule above,
+  or is idle. That costs them nothing, and nobody becomes idle or stops being so during a turn.
 - A task that's begun goes on, and a legal step or turn of work never becomes a wait.
-- Cooks move in order of their numbers. Only a lower number squeezes past a higher one, after a
-  wait, and never past a cook who's in the middle of a task.
+- Cooks move in order of their numbers, with the idle ones last. A cook squeezes only past one who's
+  later in that order, after a wait, and never past one who's in the middle of a task.
 - Each turn of each cook is counted once: as a step if they moved, as work if their dish advanced,
-  and otherwise as a wait.
-- A colleague heads along a shortest open route to a square from which they could begin now, or else
-  to any square at their station. Only with no open route to either do they head along the shortest
+  and otherwise as an idle turn if they were idle, or a wait if they weren't.
+- An idle colleague makes no move, and no colleague heads for a station that's full with another order.
+- A busy colleague heads along a shortest open route to a square from which they could begin now, or
+  else to any square at their station. Only with no open route to either do they head along the shortest
   route that an empty kitchen would have, and so queue at what's in the way. In a tie they prefer a
   clear square, and then north, east, south, west.
 - In a walk, your moves go to cook 1 alone. Every other move, and every move in a comparison, is
@@ -73,6 +92,8 @@ Where the proofs stop:
   direction points, and that a cook leaves after their last task. Those are only tested.
 - They cover a move that's completed, and don't rule out a crash. Indexes and arithmetic are checked
   as the program runs, and so is that each order has a recipe and each cook a way to their station.
+- The stations in a cook's reach are found once, from where they start. That walking never changes
+  them is only tested, and so is that each loaded dish does come out.
 - That every replay ends is only tested, and so is whether a layout can cook the orders at all.
 - They end at each cook's counts. The totals, the worn paths, your own row in Compare and the rest
   of the screens are only tested. So are which move a key makes, editing, choosing the baseline,
@@ -85,5 +106,5 @@ The tests play drawn kitchens beside a plain version of the rules, in src/plain_
 saving with a power cut or a disk error at each step, and from three runs at once.
 
 A cafe's comparison is immediate. One with 12 cooks and 500 orders on 40 by 30 squares takes a few
-seconds, and the keys keep working meanwhile. Taking a turn back replays the walk, so in that
-kitchen it takes about 0.4 s after 2,000 turns.
+seconds, or about 8 if every dish cooks for 999 turns, and the keys keep working meanwhile. Taking a
+turn back replays the walk, so in that kitchen it takes about 0.4 s after 2,000 turns.
