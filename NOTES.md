@@ -1,7 +1,11 @@
 # Notes
 
 ## Open questions
-None.
+**Which dish should come out when ready dishes wait only for each other?** Leaving them all in, as the
+ticket asks, would jam the rush for good, against rule 6. That happens with `Oven*2+3, Oven` and one
+oven, or when a Pie in the Oven needs the Rack and the dish on the Rack needs the Oven. For now, once
+every dish in such a jam is ready, just one comes out and is carried: the lowest-numbered cook's, and
+the earlier of their two. A dish that only waits behind a jam stays in.
 
 ## Rules that must always hold
 1. A dish advances only at the right station, and in recipe order.
@@ -17,6 +21,9 @@ None.
 9. In no turn does a cook work on a square that an open oven door covers.
 10. A station holds one dish at most, and it comes out only by its own cook, after its whole cooking
     time.
+11. A dish that's left in keeps its station full until its own cook has unloaded it.
+12. Leaving dishes in changes no count of a rush in which no ready dish ever finds its next stations
+    all full.
 
 ## Other rules
 The owner has settled these:
@@ -47,13 +54,18 @@ Dishes that cook alone:
 - As each turn starts, a cook who isn't in the middle of a task takes one of their first two unserved
   orders: the first that's ready to unload, or else the first that isn't cooking and has a station
   in reach that isn't full. With neither, they're idle for that whole turn.
+- A ready dish is left in while every station for its next stage that its cook could reach is full,
+  unless it's the one that ends a jam. Its own station counts as full too. That's decided as each
+  turn starts, and its order is then passed over as if it were cooking. An unloading that has begun
+  is finished, and nothing is reserved.
 - Idle cooks move last. A turn in which one doesn't move is idle, and isn't a wait for squeezing.
   A wait in the turn before still allows a squeeze, even if it was for another order.
 - When she's to unload, only the station with her dish is her next station. When she's idle, none is.
   So walking into any other costs no turn.
 - An idle cook has no order in Walk's table, and she has no ticket. A cook who waited at a station
   and then switches orders is "heading for" the new one.
-- A dish is listed as ready, and its station has a !, until its unloading has ended.
+- A dish is listed as ready, and its station has a !, until its unloading has ended. Only while it's
+  left in does the list add "but Rack is full", so never for one that's coming out to end a jam.
 
 The rest:
 - A cook leaves the kitchen once all their orders are served. One with no orders doesn't come in.
