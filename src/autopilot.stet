@@ -1,9 +1,10 @@
 // How a colleague chooses a move.
 //
 // A rush that's left to this always ends, since there's a fixed amount of work. If none goes on for
-// long enough, every door shuts and every loaded dish is ready. Then somebody isn't idle: the cook
-// of such a dish, or everyone if no station is full. All the others yield to the lowest number of
-// those, whose order and route don't change, and who gains a square at least every second turn.
+// long enough, every door shuts and every loaded dish is ready. The dishes that are left in never
+// make a jam, so they can't be all of those. Then somebody isn't idle: the cook of a dish that's to
+// come out, or everyone if no station is full. All the others yield to the lowest number of those,
+// whose order and route don't change, and who gains a square at least every second turn.
 import ./cooks { Cook }
 import ./grid { Direction, Grid, Square }
 import ./routes { distance, leads_closer }

@@ -30,14 +30,24 @@ pub fn stations_in_reach(room: Layout, start: Square) -> List<Square> {
   room.tiles.squares().filter(station => is_reached(room, steps, station))
 }
 
-// An order is `held` while it's cooking, or while all of its next stations in reach are full.
+// An order is `held` while it's cooking or left in, or while all of its next stations in reach are
+// full.
 type Prospect = ready_to_unload | can_go_on | held | no_order
 
 // How things stand for the order whose next task is at this position.
-fn prospect(room: Layout, booked: Bookings, turn: Size, cook: Cook, at: Size) -> Prospect {
+fn prospect(
+  room: Layout,
+  booked: Bookings,
+  turn: Size,
+  left: [Square],
+  cook: Cook,
+  at: Size,
+) -> Prospect {
   task = cook.tasks.get(at) else return :no_order
   has_station = cook.reach.any(station => {
-    room.is_station(station, task.stage.station) and booked.admits(station, turn, cook.number, task)
+    room.is_station(station, task.stage.station)
+      and booked.admits(station, turn, cook.number, task)
+      and not left.has(station)
   })
 
   if not has_station {
@@ -57,24 +67,33 @@ table preferred(first: Prospect, second: Prospect) -> Choice {
   _                | _                => :neither
 }
 
-spec fn has_station_for(room: Layout, booked: Bookings, turn: Int, cook: Cook, at: Size) -> Bool {
+spec fn has_station_for(
+  room: Layout,
+  booked: Bookings,
+  turn: Int,
+  left: [Square],
+  cook: Cook,
+  at: Size,
+) -> Bool {
   at < cook.tasks.size and any station in cook.reach[..] {
     room.is_station(station, cook.tasks[at].stage.station)
       and bookings.is_admitted(booked.all, station, turn, cook.number, cook.tasks[at])
+      and not left.has(station)
   }
 }
 
 // Of their first two unserved orders, a cook takes the first that's ready to unload, or else the
-// first that has a station to go to.
+// first that has a station to go to. They pass over a dish that's in one of the stations in `left`.
 pub spec fn is_right(
   room: Layout,
   booked: Bookings,
   turn: Int,
+  left: [Square],
   cook: Cook,
   choice: Choice,
 ) -> Bool {
-  can_take_first = has_station_for(room, booked, turn, cook, cook.done)
-  can_take_second = has_station_for(room, booked, turn, cook, cook.second)
+  can_take_first = has_station_for(room, booked, turn, left, cook, cook.done)
+  can_take_second = has_station_for(room, booked, turn, left, cook, cook.second)
   is_first_ready = can_take_first and cook.tasks[cook.done].action is :unload
   is_second_ready = can_take_second and cook.tasks[cook.second].action is :unload
   match choice {
@@ -84,11 +103,17 @@ pub spec fn is_right(
   }
 }
 
-pub fn next_order(room: Layout, booked: Bookings, turn: Size, cook: Cook) -> Choice {
-  claim is_right(room, booked, turn, cook, result)
+pub fn next_order(
+  room: Layout,
+  booked: Bookings,
+  turn: Size,
+  left: [Square],
+  cook: Cook,
+) -> Choice {
+  claim is_right(room, booked, turn, left, cook, result)
 
   preferred(
-    prospect(room, booked, turn, cook, cook.done),
-    prospect(room, booked, turn, cook, cook.second),
+    prospect(room, booked, turn, left, cook, cook.done),
+    prospect(room, booked, turn, left, cook, cook.second),
   )
 }

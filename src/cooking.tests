@@ -1,6 +1,6 @@
 // Dishes that are loaded, left to cook and unloaded, with every cook on autopilot.
 import ./autopilot
-import ./helpers { bakery, orders_of }
+import ./helpers { bakery, one_rack, orders_of, rack_menu, shared_rack }
 import ./jobs { Jobs }
 import ./rush { Rush }
 import ./sample { sketch }
@@ -91,4 +91,114 @@ test "a higher number squeezes past an idle cook, after a wait" {
   }
 
   expect squeezes == [4, 12]
+}
+
+// The turns in which the order at this position is worked on at a station of this name.
+fn turns_at(name: Str, position: Int, rows: [Str], work: Jobs) -> List<Int> {
+  var state = Rush.new(sketch(rows), work), turns = List<Int>()
+  for _ in 0..200 {
+    before = copy state.cooks
+    autopilot.finish_turn(edit state)
+    for at, cook in before {
+      if state.cooks[at].tally.work == cook.tally.work { continue }
+      if cook.task().order == position and cook.task().stage.station == name {
+        turns.push(state.turn)
+      }
+    }
+  }
+
+  turns
+}
+
+test "a ready dish is left in until the rack is empty, and one out of reach doesn't count" {
+  rows: [Str] = each(one_rack, ["#v###", "..1#.", "##R#R"])
+  work = orders_of(["Tart Pie"], rack_menu)
+  expect turns_at("Rack", 0, rows, work) == [1, 14]
+  expect turns_at("Oven", 1, rows, work) == [2, 3, 15, 16]
+  expect counts(rows, work) == "0 0 8 22 on turn 30"
+}
+
+test "a ready dish comes out if any rack in reach has room" {
+  rows: [Str] = ["#v###", "..1..", "##R#R"]
+  work = orders_of(["Tart Pie"], rack_menu)
+  expect turns_at("Oven", 1, rows, work) == [2, 3, 7, 8]
+  expect counts(rows, work) == "6 0 8 12 on turn 26"
+}
+
+test "a dish at its last stage comes out, whatever the next order needs" {
+  work = orders_of(["Tart Bake"], rack_menu)
+  expect turns_at("Oven", 1, one_rack, work) == [2, 3, 7, 8]
+  expect counts(one_rack, work) == "0 0 6 8 on turn 14"
+  expect turns_at("Oven", 1, one_rack, orders_of(["Tart Bake Tart"], rack_menu)) == [2, 3, 7, 8]
+}
+
+test "a dish is left in even if its next stage is plain work" {
+  work = orders_of(["Tart Bun"], rack_menu)
+  expect turns_at("Oven", 1, one_rack, work) == [2, 3, 15, 16]
+  expect turns_at("Rack", 1, one_rack, work) == [17]
+  expect counts(one_rack, work) == "0 0 7 10 on turn 17"
+}
+
+test "a station that's merely in use holds nothing up" {
+  work = orders_of(["Pie", "Slice"], rack_menu)
+  expect turns_at("Oven", 0, shared_rack, work) == [1, 2, 6, 7]
+  expect counts(shared_rack, work) == "1 4 6 15, 0 0 12 0 on turn 26"
+}
+
+test "a cook who's on the way to unload turns back when the rack fills" {
+  work = orders_of(["Pie Tea", "Flan"], rack_menu)
+  var state = Rush.new(sketch(shared_rack), work), taken = List<Text>()
+  for _ in 1..=7 {
+    taken.push(state.cooks[0].task().dish)
+    autopilot.finish_turn(edit state)
+  }
+
+  expect taken == ["Pie", "Pie", "Tea", "Tea", "Tea", "Pie", "Tea"]
+  expect turns_at("Rack", 2, shared_rack, work) == [6, 19]
+  expect turns_at("Coffee", 1, shared_rack, work) == [9]
+  expect turns_at("Oven", 0, shared_rack, work) == [1, 2, 24, 25]
+  expect counts(shared_rack, work) == "11 0 7 22, 0 0 7 12 on turn 40"
+}
+
+test "an unloading that has begun is finished, although the rack fills" {
+  work = orders_of(["Pie", "Flan"], rack_menu)
+  expect turns_at("Oven", 0, shared_rack, work) == [1, 2, 6, 7]
+  expect counts(shared_rack, work) == "1 0 6 27, 0 0 7 12 on turn 34"
+}
+
+test "a dish that's left in keeps its station from the next order" {
+  work = orders_of(["Pie Bake", "Tart"], rack_menu)
+  expect turns_at("Oven", 0, shared_rack, work) == [1, 2, 15, 16]
+  expect turns_at("Oven", 1, shared_rack, work) == [20, 21, 25, 26]
+}
+
+test "a dish that needs only the station that it's in comes out as soon as it's ready" {
+  expect counts(one_rack, helpers.one_each(["Oven*2+3, Oven"])) == "0 0 5 3 on turn 8"
+}
+
+test "if that station has a twin, the dish is left in until the twin is empty" {
+  work = orders_of(["Tart Twice"], ["Tart: Rack*1+12", "Twice: Rack*1+1, Rack"])
+  expect turns_at("Rack", 1, ["R1R"], work) == [2, 15, 16]
+}
+
+test "when two ready dishes each need the other's station, the earlier order comes out" {
+  // The Pie is ready from turn 6, and stays in for as long as the Loaf is cooking.
+  pie_first = orders_of(["Pie Loaf"], rack_menu)
+  expect turns_at("Oven", 0, one_rack, pie_first) == [1, 2, 16, 17]
+  expect turns_at("Rack", 1, one_rack, pie_first) == [3, 18]
+
+  loaf_first = orders_of(["Loaf Pie"], rack_menu)
+  expect turns_at("Rack", 0, one_rack, loaf_first) == [1, 14]
+  expect turns_at("Oven", 1, one_rack, loaf_first) == [2, 3, 15, 16]
+  expect counts(one_rack, loaf_first) == "0 0 12 20 on turn 32"
+}
+
+test "in a jam between two cooks, only the lower number's dish comes out" {
+  // Each cook is beside both stations, and both dishes are ready from turn 7.
+  rows: [Str] = ["1G", "R2"]
+  (first, second) = each(("Grill", "Rack"), ("Rack", "Grill"))
+  work = helpers.one_each(["{first}*2+4, {second}", "{second}*2+4, {first}"])
+  expect turns_at(first, 0, rows, work) == [1, 2, 7, 8]
+  expect turns_at(second, 1, rows, work) == [1, 2, 9, 10]
+  expect counts(rows, work) == "0 0 5 6, 0 0 5 6 on turn 11"
 }

@@ -21,7 +21,13 @@ fn neighbor(square: Square, direction: Direction) -> Square {
   }
 }
 
-data PlainDish { order: Int, loaded_on: Int, turns_to_cook: Int, is_unloaded: Bool = false }
+data PlainDish {
+  order: Int,
+  loaded_on: Int,
+  turns_to_cook: Int,
+  is_unloaded: Bool = false,
+  is_left_in: Bool = false,
+}
 
 data PlainStation {
   name: Text,
@@ -153,13 +159,58 @@ fn PlainRush.named(self, name: Str) -> List<PlainStation> {
 // The stations at which this order could go on, once nobody is in the way.
 fn PlainRush.wanted_by(self, order: PlainOrder) -> List<PlainStation> {
   if @stations.first_where(station => station.dish?.order == order.position) is some(station) {
-    return if station.dish?.turns_to_cook == 0 { [station] } else { [] }
+    is_to_come_out = station.dish is some(dish) and dish.turns_to_cook == 0 and not dish.is_left_in
+    return if is_to_come_out { [station] } else { [] }
   }
 
   @named(order.stages_left[0].station).filter(station => not station.is_full(@turn))
 }
 
+// For each order whose ready dish has nowhere to go, the orders that fill its next stations.
+// They're listed by cook, and then from the top of the stack.
+fn PlainRush.waits(self) -> Map<Int, List<Int>> {
+  var waits = Map<Int, List<Int>>()
+  for cook in @cooks {
+    for order in cook.unserved {
+      at = @stations.find_where(station => station.dish?.order == order.position) else continue
+      if @stations[at].dish?.turns_to_cook != 0 or cook.station == at { continue }
+
+      next = order.stages_left.get(1) else continue
+      places = @named(next.station)
+        .filter(station => route_length(@floor, [station], cook.square) is not none)
+      if places.all(station => station.is_full(@turn)) {
+        waits[order.position] = places.filter_map(station => station.dish?.order)
+      }
+    }
+  }
+
+  waits
+}
+
+// The orders that this one waits for, those that they wait for, and so on.
+fn waited_for(waits: Map<Int, List<Int>>, order: Int) -> Set<Int> {
+  var found = Set.of(waits.get(order) else [])
+  for _ in 0..waits.size {
+    for each in found.keys() { found.extend(waits.get(each) else []) }
+  }
+
+  found
+}
+
+// All that this order waits for are waiting for it in turn, and it's the first of them.
+fn ends_jam(waits: Map<Int, List<Int>>, order: Int) -> Bool {
+  others = waited_for(waits, order)
+  others.all(other => waited_for(waits, other).has(order))
+    and waits.keys().first_where(each => others.has(each)) == order
+}
+
 fn PlainRush.start_turn(edit self) {
+  waits = @waits()
+  for edit station in @stations {
+    edit dish = station.dish else continue
+    dish.is_left_in = waits.has(dish.order) and not ends_jam(waits, dish.order)
+  }
+
   for at, cook in copy @cooks {
     wanted = cook.unserved.first_items(2).map(order => @wanted_by(order))
     to_unload = wanted.find_where(stations => stations.any(station => station.dish is not none))
@@ -289,7 +340,7 @@ fn PlainRush.try_work(edit self, at: Size, chosen: Square? = none) -> Bool {
 
 fn finish_task(edit order: PlainOrder, edit station: PlainStation, turn: Int) {
   if edit station.dish is some(dish) {
-    expect dish.order == order.position and dish.turns_to_cook == 0
+    expect dish.order == order.position and dish.turns_to_cook == 0 and not dish.is_left_in
     dish.is_unloaded = true
   } else if order.stages_left[0].cooking is some(turns_to_cook) {
     station.dish = PlainDish { order: order.position, loaded_on: turn, turns_to_cook }
@@ -357,6 +408,7 @@ fn expect_same(state: Rush, plain: PlainRush) {
   for station in plain.stations {
     expect state.dish_in(station.square).map(dish => (Int(dish.order), dish.turns_left))
       == station.dish.map(dish => (dish.order, dish.turns_to_cook))
+    expect state.left_in().has(station.square) == (station.dish?.is_left_in == true)
   }
 
   expect state.total() == Tally {

@@ -8,6 +8,7 @@ import ./cooks { Cook, Holdup, Tally }
 import ./grid { Direction, Grid, Square }
 import ./jobs { Jobs, Task }
 import ./layout { CookNumber, Layout }
+import ./left_in
 import ./readiness
 
 // `work` takes any free station that will do, and `work_at` only the one on that square.
@@ -88,7 +89,7 @@ pub fn Rush.new(room: Layout, work: Jobs) -> Rush {
 
   (width, height) = (room.tiles.width, room.tiles.height)
   booked = Bookings.new(width, height)
-  take_orders(edit crew, room, booked, 0)
+  take_orders(edit crew, room, booked, 0, [])
   Rush { room, cooks: crew, wear: grid.filled(width, height, Wear {}), bookings: booked }
 }
 
@@ -135,6 +136,9 @@ pub fn Rush.is_free(self, station: Square) -> Bool {
 }
 
 pub fn Rush.dish_in(self, station: Square) -> Dish? { @bookings.dish_in(station, @turn) }
+
+// The stations whose dishes are left in. This is the answer for a turn only as that turn starts.
+pub fn Rush.left_in(self) -> List<Square> { left_in.stations(@room, @bookings, @turn, @cooks) }
 
 fn Rush.admits(self, station: Square, cook: Cook) -> Bool {
   @bookings.admits(station, @turn, cook.number, cook.task())
@@ -260,7 +264,7 @@ pub fn Rush.play(edit self, move: Move) {
   claim identical(@bookings, moved.bookings)
   claim every at, cook in @cooks {
     if @turn > old @turn {
-      has_taken_order(@room, @bookings, @turn, moved.cooks[at], cook)
+      has_taken_order(@room, @bookings, @turn, moved.left_in(), moved.cooks[at], cook)
     } else {
       identical(cook, moved.cooks[at])
     }
@@ -275,7 +279,9 @@ pub fn Rush.play(edit self, move: Move) {
 
   turn = @turn
   @make_move(move)
-  if @turn > turn { take_orders(edit @cooks, @room, @bookings, @turn) }
+  if @turn > turn {
+    take_orders(edit @cooks, @room, @bookings, @turn, @left_in())
+  }
 }
 
 spec fn after_move(state: Rush, move: Move) -> Rush {
@@ -359,13 +365,15 @@ fn Rush.make_move(edit self, move: Move) {
   if first_to_move(@cooks, @turn) is none { @turn += 1 }
 }
 
-fn take_orders(edit crew: List<Cook>, room: Layout, booked: Bookings, turn: Size) {
+fn take_orders(edit crew: List<Cook>, room: Layout, booked: Bookings, turn: Size, left: [Square]) {
   claim crew.size == old crew.size
-  claim every at, cook in crew { has_taken_order(room, booked, turn, (old crew)[at], cook) }
+  claim every at, cook in crew {
+    has_taken_order(room, booked, turn, left, (old crew)[at], cook)
+  }
 
   for edit cook in crew {
     if cook.is_present() and not cook.is_working() {
-      cook.turn_to(choices.next_order(room, booked, turn, cook))
+      cook.turn_to(choices.next_order(room, booked, turn, left, cook))
     }
   }
 }

@@ -39,7 +39,7 @@ pub spec fn is_at_start(state: Rush) -> Bool {
   state.turn == 0 and state.bookings.all.size == 0 and every cook in state.cooks {
     has_just_come_in(state.room, cook)
       and if cook.is_present() {
-        choices.is_right(state.room, state.bookings, state.turn, cook, cook.choice)
+        choices.is_right(state.room, state.bookings, state.turn, [], cook, cook.choice)
       }
   }
 }
@@ -223,6 +223,7 @@ spec fn has_taken_order(
   room: Layout,
   booked: Bookings,
   turn: Int,
+  left: [Square],
   before: Cook,
   after: Cook,
 ) -> Bool {
@@ -234,7 +235,7 @@ spec fn has_taken_order(
     and after.tally == before.tally
     and after.holdup == before.holdup
     and if after.is_present() and after.worked == 0 {
-      choices.is_right(room, booked, turn, after, after.choice)
+      choices.is_right(room, booked, turn, left, after, after.choice)
     } else {
       identical(after, before)
     }

@@ -11,6 +11,7 @@ table tile_for(symbol: u8) -> Tile {
   'F'       => :station(Station { name: "Fridge" })
   'G'       => :station(Station { name: "Grill" })
   'P'       => :station(Station { name: "Prep" })
+  'R'       => :station(Station { name: "Rack" })
   'S'       => :station(Station { name: "Sink" })
   'X'       => :station(Station { name: "Pass" })
   '^'       => :station(Station { name: "Oven", door: :north })
