@@ -520,3 +520,34 @@ test "whatever moves the cooks make, none of them works in a turn when a door co
     expect state.turn < 1000
   }
 }
+
+// Every cook has two orders, and every stage cooks alone, so that most of these rushes meet a jam.
+fn jamming_jobs(edit rng: random.Rng) -> Jobs {
+  var work = Jobs {}
+  for at in 0..12 {
+    stages = List.filled_by(2, _ => {
+      Stage { station: ["Fridge", "Prep", "Oven"][rng.below(3)], cooking: 1 + rng.below(6) }
+    })
+
+    work.recipes.push(Recipe { name: "Dish {at}", stages })
+    work.orders.push(Order { dish: "Dish {at}", cook: 1 + at % 6 })
+  }
+
+  work
+}
+
+test "dishes that need each other's stations go by the written rules, and are all served" (
+  seed: u32,
+) {
+  var rng = random.new(seed)
+  work = jamming_jobs(edit rng)
+  kitchen = random_kitchen(edit rng, work)
+  var state = Rush.new(sketch(kitchen.lines()), work)
+  var plain = plain_start(kitchen.lines(), work) else panic("it can cook the orders")
+  while not plain.is_over() {
+    autopilot.finish_turn(edit state)
+    plain.play_turn(none)
+    expect_same(state, plain)
+    expect plain.turn < 1000
+  }
+}
