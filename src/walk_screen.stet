@@ -118,7 +118,7 @@ fn ticket(walk: Walk) {
   cook =
     walk.owner() else return ui.text("You have no tickets left. Hold Space to watch the others.")
   if cook.is_idle() {
-    ui.text(idle_advice(cook))
+    ui.text(idle_advice(walk.state, cook))
   } else {
     stages(cook)
     ui.label("")
@@ -150,6 +150,14 @@ fn stages(cook: Cook) {
   ui.styled_text(runs)
 }
 
+// If the dish for this task is left in, the station that it needs next.
+fn awaited_station(state: Rush, cook: Cook, task: Task) -> Text? {
+  if not state.left_in().any(station => state.dish_in(station)?.order == task.order) { return none }
+
+  at = if task.order == cook.tasks[cook.done].order { cook.done } else { cook.second }
+  cook.tasks[at + 1].stage.station
+}
+
 fn loaded_dishes(state: Rush, cook: Cook) {
   dishes = cook.reach
     .filter_map(station => state.dish_in(station))
@@ -157,18 +165,30 @@ fn loaded_dishes(state: Rush, cook: Cook) {
   if not dishes.is_empty() { ui.label("") }
   for task in cook.next_tasks() {
     dish = dishes.first_where(each => each.order == task.order) else continue
-    progress = if dish.turns_left > 0 { "ready in {dish.turns_left}" } else { "ready" }
+    progress = if dish.turns_left > 0 {
+      "ready in {dish.turns_left}"
+    } else if awaited_station(state, cook, task) is some(station) {
+      "ready, but {station} is full"
+    } else {
+      "ready"
+    }
+
     ui.text("{task.order + 1} {task.dish}: {progress}")
   }
 }
 
-fn idle_advice(cook: Cook) -> Text {
-  reasons = cook.next_tasks().map(task => if task.action is :unload {
-    "order {task.order + 1} is cooking"
+fn idle_reason(state: Rush, cook: Cook, task: Task) -> Text {
+  needed = if task.action is :unload {
+    awaited_station(state, cook, task) else return "order {task.order + 1} is cooking"
   } else {
-    "order {task.order + 1} needs {task.stage.station}, which is full"
-  })
+    task.stage.station
+  }
 
+  "order {task.order + 1} needs {needed}, which is full"
+}
+
+fn idle_advice(state: Rush, cook: Cook) -> Text {
+  reasons = cook.next_tasks().map(task => idle_reason(state, cook, task))
   "You're idle: {reasons.join(", and ")}. Press . to pass a turn, or walk."
 }
 

@@ -1,5 +1,5 @@
 import ./app { Plan }
-import ./helpers { bakery, one_each, orders_of, screen_after }
+import ./helpers { bakery, one_each, one_rack, orders_of, rack_menu, screen_after, shared_rack }
 import ./sample { sketch }
 
 fn played(keys: Str, plan: Plan) -> Text {
@@ -190,4 +190,46 @@ test "Space, . and a each pass an idle turn, as does walking into a door or a co
 test "the crew's columns hold large counts whole" {
   columns = crew_columns(Tally { steps: 99_999, idle: 1_234_567 })
   expect columns[3].width is :fixed(5) and columns[6].width is :fixed(7)
+}
+
+fn racking(orders: [Str], rows: [Str] = one_rack) -> Plan {
+  Plan { room: sketch(rows), work: orders_of(orders, rack_menu) }
+}
+
+test "while her dish is left in, she's told which station is full" {
+  plan = racking(["Tart Pie"])
+  screen = played("   ...", plan)
+  expect screen.contains("Ov!") and not screen.contains("◆")
+  expect screen.contains("1 Tart: ready in 7\n2 Pie: ready, but Rack is full\n")
+  expect screen.contains("You're idle: order 1 is cooking,\n")
+    and screen.contains("and order 2 needs Rack, which is\n")
+    and screen.contains("full. Press . to pass a turn")
+  expect played("   ... ", plan).contains("1 (you) idle 0 0 3 4 │")
+
+  taken_back = played("   ... \x7f\x7f", plan)
+  expect taken_back.contains("Ov~") and taken_back.contains("2 Pie: ready in 1")
+}
+
+test "a dish that she has begun to unload is just ready, although the rack has filled" {
+  screen = played("a".repeat(6), racking(["Pie", "Flan"], shared_rack))
+  expect screen.contains("Ra~") and screen.contains("1 Pie: ready\n")
+}
+
+test "she can't unload a dish that's left in while she has another order" {
+  plan = racking(["Pie Tea", "Flan"], shared_rack)
+  screen = played("aa.... ", plan)
+  expect screen.contains("Order 2: Tea") and screen.contains("1 Pie: ready, but Rack is full")
+  expect screen.contains("Ov!") and screen.contains("not at Coffee yet 0 5 2 0 │")
+}
+
+test "walking into the station where her dish is left in doesn't unload it" {
+  plan = Plan { room: sketch(["G1R2"]), work: one_each(["Grill*1+1, Rack", "Rack*1+9"]) }
+  expect played("h.h", plan) == played("h.", plan)
+  expect played("h.", plan).contains("You're idle: order 1 needs Rack,")
+}
+
+test "in a jam, only the dish that stays in is blamed on a full station" {
+  screen = played("a".repeat(15), racking(["Pie Loaf"]))
+  expect screen.contains("Press Space to unload Oven.")
+  expect screen.contains("1 Pie: ready\n2 Loaf: ready, but Oven is full")
 }
