@@ -252,6 +252,21 @@ test "the comparison shows the idle turns that a second oven saves" {
   )
 }
 
+test "the comparison shows the idle turns that a second rack saves" {
+  pizza = "3\r{erase_line}Pizza: Fridge, Prep*2, Oven*2+30, Rack*1+60, Pass\r"
+  cafe = Plan { room: sample.cafe(), work: sample.dinner() }
+  racks = "2{"j".repeat(6)}lllllsRack\r5b2llsRack\r"
+  var state = App.new(after(pizza + racks, cafe).plan)
+  var view = View.new(state)
+  state.advance_comparison(1000)
+  screen =
+    screen_after("5", (edit provider) => with ui.View = edit provider { view.show(edit state) })
+  expect screen.contains("All 498 496 -2 22 22 0 887 525 -362 │")
+  expect screen.contains(
+    "Now: 2 fewer steps and the same waits. Done on turn 350, against 490 before."
+  )
+}
+
 test "the owner's row has her idle turns" {
   plan = Plan { room: sketch(helpers.bakery), work: helpers.orders_of(["Bake"]) }
   keys = "{"a".repeat(10)}2x1  ..hh..  5"

@@ -42,8 +42,8 @@ fn play(steps: [(Str, Str)]) {
 }
 
 // A hotel's kitchen of 40 by 30 squares, with rows of counters, 12 cooks and 500 orders. `cooking`
-// goes after the first stage of each recipe.
-fn hotel(cooking: Str = "") -> Text {
+// goes after the first stage of each recipe, and `cooling` after the second.
+fn hotel(cooking: Str = "", cooling: Str = "") -> Text {
   rows = List.filled_by(
     30,
     y => "\"{(if y % 3 == 2 { ".########." } else { ".........." }).repeat(4)}\"",
@@ -54,8 +54,10 @@ fn hotel(cooking: Str = "") -> Text {
   })
 
   cooks = List.filled_by(12, at => "\{\"number\": {at + 1}, \"x\": {at}, \"y\": 0}")
-  recipes =
-    List.filled_by(7, at => "\"D{at}: S{at}*2{cooking}, S{(at + 3) % 8}*4, S{(at + 5) % 8}, S8\"")
+  recipes = List.filled_by(
+    7,
+    at => "\"D{at}: S{at}*2{cooking}, S{(at + 3) % 8}*4{cooling}, S{(at + 5) % 8}, S8\"",
+  )
   orders = List.filled_by(500, at => "\{\"dish\": \"D{at % 7}\", \"cook\": {at % 12 + 1}}")
   layout = "\"rows\": [{rows.join(",")}], \"stations\": [{stations.join(",")}], \"cooks\": [{cooks.join(",")}]"
   "\{\"layout\": \{{layout}}, \"recipes\": [{recipes.join(",")}], \"orders\": [{orders.join(",")}]}"
@@ -83,4 +85,8 @@ fn main() {
   // With the longest cooking time, this replay has some 80,000 turns.
   io.save("plan.json", hotel("+999"))
   play([("a".repeat(100), "You're idle"), ("5", "The layouts are the same.")])
+
+  // Now each dish cooks twice, and they jam, as when S0 needs S3, S3 needs S6 and S6 needs S0.
+  io.save("plan.json", hotel("+20", "+20"))
+  play([("5", "The layouts are the same.")])
 }
