@@ -41,7 +41,7 @@ spec fn may_follow(previous: Booking?, next: Booking) -> Bool {
 }
 
 // A station is full from the turn after loading through the last turn of unloading.
-spec fn is_full(all: [Booking], station: Square, turn: Int) -> Bool {
+pub spec fn is_full(all: [Booking], station: Square, turn: Int) -> Bool {
   latest(all, station) is some(last)
     and if turn < last.end { last.action is :unload } else { last.action is :load(_) }
 }

@@ -5,14 +5,59 @@ import ./grid { Square }
 import ./jams { Blocked }
 import ./layout { Layout }
 
-// The dish for the task at this position, if it's ready, its unloading hasn't begun, and all the
-// stations in reach for its next stage are full.
+// The cook's task at this position is to unload this station, whose dish is ready, and isn't at its
+// last stage. The unloading hasn't begun.
+spec fn is_ready(booked: Bookings, turn: Int, cook: Cook, at: Size, station: Square) -> Bool {
+  at + 1 < cook.tasks.size
+    and cook.tasks[at].action is :unload
+    and cook.tasks[at + 1].order == cook.tasks[at].order
+    and cook.reach.has(station)
+    and bookings.is_admitted(booked.all, station, turn, cook.number, cook.tasks[at])
+    and every each in booked.all {
+      if each.station == station { each.end <= turn }
+    }
+}
+
+spec fn is_next_station(room: Layout, cook: Cook, at: Size, station: Square) -> Bool {
+  at + 1 < cook.tasks.size
+    and cook.reach.has(station)
+    and room.is_station(station, cook.tasks[at + 1].stage.station)
+}
+
+// The dish is ready, and every station in reach for its next stage is full.
+spec fn is_blocked(room: Layout, booked: Bookings, turn: Int, cook: Cook, at: Size) -> Bool {
+  any station in cook.reach[..] { is_ready(booked, turn, cook, at, station) }
+    and every next in cook.reach[..] {
+      if is_next_station(room, cook, at, next) { bookings.is_full(booked.all, next, turn) }
+    }
+}
+
+// The dish is that blocked one, with its own station and just the stations for its next stage.
+spec fn describes(
+  room: Layout,
+  booked: Bookings,
+  turn: Int,
+  cook: Cook,
+  at: Size,
+  dish: Blocked,
+) -> Bool {
+  is_blocked(room, booked, turn, cook, at)
+    and is_ready(booked, turn, cook, at, dish.station)
+    and every next: Square {
+      dish.next_stations.has(next) == is_next_station(room, cook, at, next)
+    }
+}
+
 fn blocked_dish(room: Layout, booked: Bookings, turn: Size, cook: Cook, at: Size) -> Blocked? {
+  claim (result is not none) == is_blocked(room, booked, turn, cook, at)
+  claim if result is some(dish) { describes(room, booked, turn, cook, at, dish) }
+
   (task, next) = (try cook.tasks.get(at), try cook.tasks.get(at + 1))
   if task.action is not :unload or next.order != task.order { return none }
 
-  station = try cook.reach.first_where(each => booked.admits(each, turn, cook.number, task))
-  if not booked.is_free(station, turn) { return none }
+  station = try cook.reach.first_where(
+    each => booked.admits(each, turn, cook.number, task) and booked.is_free(each, turn)
+  )
 
   next_stations = cook.reach.filter(each => room.is_station(each, next.stage.station))
   if next_stations.any(each => booked.dish_in(each, turn) is none) { return none }
@@ -21,6 +66,21 @@ fn blocked_dish(room: Layout, booked: Bookings, turn: Size, cook: Cook, at: Size
 
 // They're listed by cook and then by order, which decides the one that comes out of a jam.
 fn blocked_dishes(room: Layout, booked: Bookings, turn: Size, crew: [Cook]) -> List<Blocked> {
+  claim every dish in result {
+    any cook in crew {
+      describes(room, booked, turn, cook, cook.done, dish)
+        or describes(room, booked, turn, cook, cook.second, dish)
+    }
+  }
+
+  claim every cook in crew {
+    every at in [cook.done, cook.second] {
+      if is_blocked(room, booked, turn, cook, at) {
+        any dish in result { describes(room, booked, turn, cook, at, dish) }
+      }
+    }
+  }
+
   crew.flat_map(
     cook => [cook.done, cook.second].filter_map(at => blocked_dish(room, booked, turn, cook, at))
   )
@@ -28,5 +88,11 @@ fn blocked_dishes(room: Layout, booked: Bookings, turn: Size, crew: [Cook]) -> L
 
 // The stations whose dishes are left in, as this turn starts.
 pub fn stations(room: Layout, booked: Bookings, turn: Size, crew: [Cook]) -> List<Square> {
+  spec blocked = blocked_dishes(room, booked, turn, crew)
+  spec staying = jams.without_jams(blocked)
+  claim every station: Square {
+    result.has(station) == any dish in staying { dish.station == station }
+  }
+
   jams.without_jams(blocked_dishes(room, booked, turn, crew)).map(dish => dish.station)
 }

@@ -260,11 +260,12 @@ pub fn Rush.outcome(self, cook: Cook, move: Move) -> Outcome {
 pub fn Rush.play(edit self, move: Move) {
   // Beyond that move, all that happens is that the cooks take their orders if a turn has started.
   spec moved = after_move(old self, move)
+  spec left = left_in.stations(moved.room, moved.bookings, moved.turn, moved.cooks)
   claim @room == moved.room and @turn == moved.turn and @cooks.size == moved.cooks.size
   claim identical(@bookings, moved.bookings)
   claim every at, cook in @cooks {
     if @turn > old @turn {
-      has_taken_order(@room, @bookings, @turn, moved.left_in(), moved.cooks[at], cook)
+      has_taken_order(@room, @bookings, @turn, left, moved.cooks[at], cook)
     } else {
       identical(cook, moved.cooks[at])
     }
