@@ -54,6 +54,13 @@ it, and both numbers go from 1 to 999.
 - As each turn starts, a cook who isn't in the middle of a task looks at their first two unserved
   orders. They take the first that's ready to unload, or else the first that isn't cooking and has a
   station in reach that isn't full. With neither, they're **idle**. This binds you too.
+- A ready dish is **left in** while every station in its cook's reach for its next stage is full. Its
+  order is passed over as if it were still cooking, and Walk lists it as "2 Pie: ready, but Rack is
+  full". A station that's merely in use holds nothing up. An unloading that has begun is finished,
+  and nothing is reserved, so the cook carries the dish if the next station fills meanwhile.
+- Ready dishes that wait only for each other's stations are a **jam**, as `Oven*2+3, Oven` is with
+  one oven. So that the rush ends, one of them comes out anyway: the lowest-numbered cook's, and the
+  earlier of their two.
 - **Idle cooks yield to all the others,** whatever their numbers. A colleague stays put, and you may
   walk, unless you've been squeezed past in that turn. Standing still counts as idle, and not as a wait.
 
@@ -70,6 +77,9 @@ Proved, for any moves in any kitchen:
   its own cook, after its whole cooking time. Nothing else is ever unloaded.
 - As each turn starts, each cook who isn't in the middle of a task takes an order by the rule above,
   or is idle. That costs them nothing, and nobody becomes idle or stops being so during a turn.
+- A dish is left in only if it's ready, its unloading hasn't begun and its next stations in reach are
+  all full. Every such dish is left in, unless it would make a jam with those that are. The dishes
+  that are left in never make a jam.
 - A task that's begun goes on, and a legal step or turn of work never becomes a wait.
 - Cooks move in order of their numbers, with the idle ones last. A cook squeezes only past one who's
   later in that order, after a wait, and never past one who's in the middle of a task.
@@ -94,6 +104,7 @@ Where the proofs stop:
   as the program runs, and so is that each order has a recipe and each cook a way to their station.
 - The stations in a cook's reach are found once, from where they start. That walking never changes
   them is only tested, and so is that each loaded dish does come out.
+- Which dish of a jam comes out is only tested.
 - That every replay ends is only tested, and so is whether a layout can cook the orders at all.
 - They end at each cook's counts. The totals, the worn paths, your own row in Compare and the rest
   of the screens are only tested. So are which move a key makes, editing, choosing the baseline,
@@ -106,5 +117,5 @@ The tests play drawn kitchens beside a plain version of the rules, in src/plain_
 saving with a power cut or a disk error at each step, and from three runs at once.
 
 A cafe's comparison is immediate. One with 12 cooks and 500 orders on 40 by 30 squares takes a few
-seconds, or about 8 if every dish cooks for 999 turns, and the keys keep working meanwhile. Taking a
+seconds, or about 10 if every dish cooks for 999 turns, and the keys keep working meanwhile. Taking a
 turn back replays the walk, so in that kitchen it takes about 0.4 s after 2,000 turns.
