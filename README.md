@@ -117,5 +117,5 @@ The tests play drawn kitchens beside a plain version of the rules, in src/plain_
 saving with a power cut or a disk error at each step, and from three runs at once.
 
 A cafe's comparison is immediate. One with 12 cooks and 500 orders on 40 by 30 squares takes a few
-seconds, or about 10 if every dish cooks for 999 turns, and the keys keep working meanwhile. Taking a
+seconds, or 7 to 12 if every dish cooks for 999 turns, and the keys keep working meanwhile. Taking a
 turn back replays the walk, so in that kitchen it takes about 0.4 s after 2,000 turns.
