@@ -77,19 +77,20 @@ Proved, for any moves in any kitchen:
   its own cook, after its whole cooking time. Nothing else is ever unloaded.
 - As each turn starts, each cook who isn't in the middle of a task takes an order by the rule above,
   or is idle. That costs them nothing, and nobody becomes idle or stops being so during a turn.
-- A dish is left in only if it's ready, its unloading hasn't begun and its next stations in reach are
-  all full. Every such dish is left in, unless it would make a jam with those that are. The dishes
-  that are left in never make a jam.
+- A dish is left in only if it's ready, its unloading hasn't begun, and it has a next stage whose
+  stations in reach are all full. Every such dish is left in, except to end a jam, and the dishes
+  that stay in never make one.
 - A task that's begun goes on, and a legal step or turn of work never becomes a wait.
 - Cooks move in order of their numbers, with the idle ones last. A cook squeezes only past one who's
   later in that order, after a wait, and never past one who's in the middle of a task.
 - Each turn of each cook is counted once: as a step if they moved, as work if their dish advanced,
   and otherwise as an idle turn if they were idle, or a wait if they weren't.
-- An idle colleague makes no move, and no colleague heads for a station that's full with another order.
-- A busy colleague heads along a shortest open route to a square from which they could begin now, or
-  else to any square at their station. Only with no open route to either do they head along the shortest
-  route that an empty kitchen would have, and so queue at what's in the way. In a tie they prefer a
-  clear square, and then north, east, south, west.
+- An idle colleague stays put, unless someone squeezes past. No colleague heads for a station that's
+  full with another order.
+- A colleague takes a shortest open route to a square where they could begin their task now, or else
+  to any square at their station. With no open route to either, they take the route that would be
+  shortest in an empty kitchen, and queue at what's in the way. In a tie they prefer a clear square,
+  and then north, east, south, west.
 - In a walk, your moves go to cook 1 alone. Every other move, and every move in a comparison, is
   chosen as a colleague's.
 - The walk and the comparison are always of the current layouts and orders, after an undo too, and
@@ -98,24 +99,28 @@ Proved, for any moves in any kitchen:
   toward a hidden one brings it one square nearer.
 
 Where the proofs stop:
+- They start from the plan as the program has read it. Reading a recipe's stations and times from
+  what you type, and reading the plan's file, are only tested.
 - They take as given which squares are floor, where a station and its door are, which way each
   direction points, and that a cook leaves after their last task. Those are only tested.
-- They cover a move that's completed, and don't rule out a crash. Indexes and arithmetic are checked
-  as the program runs, and so is that each order has a recipe and each cook a way to their station.
-- The stations in a cook's reach are found once, from where they start. That walking never changes
-  them is only tested, and so is that each loaded dish does come out.
-- Which dish of a jam comes out is only tested.
-- That every replay ends is only tested, and so is whether a layout can cook the orders at all.
+- They don't rule out a crash. Indexes and arithmetic are checked as the program runs, which also
+  checks that each order has a recipe and each cook a way to their station.
+- The stations in a cook's reach are found once, from where they start. It's only tested that
+  walking never changes them.
+- They don't say that a rush finishes. It's only tested that each loaded dish comes out and every
+  replay ends.
+- Two decisions are only tested: whether a layout can cook the orders at all, and which dish of a
+  jam comes out.
 - They end at each cook's counts. The totals, the worn paths, your own row in Compare and the rest
-  of the screens are only tested. So are which move a key makes, editing, choosing the baseline,
-  taking turns back and saving.
-- For scrolling they cover which squares a view holds. Drawing those and the marks, keeping
-  Compare's two maps together, going back to following, and that scrolling leaves the plan and the
-  counts alone are only tested.
+  of the screens are only tested. So are what each key does, editing, choosing the baseline, taking
+  turns back and saving.
+- The rest of scrolling is only tested: the marks on the border, following a cook, keeping Compare's
+  two maps together, and leaving the plan and the counts alone.
 
 The tests play drawn kitchens beside a plain version of the rules, in src/plain_rush.tests. They try
 saving with a power cut or a disk error at each step, and from three runs at once.
 
 A cafe's comparison is immediate. One with 12 cooks and 500 orders on 40 by 30 squares takes a few
-seconds, or 7 to 12 if every dish cooks for 999 turns, and the keys keep working meanwhile. Taking a
-turn back replays the walk, so in that kitchen it takes about 0.4 s after 2,000 turns.
+seconds, or 7 to 12 if every dish cooks alone for 999 turns, or three minutes if every stage is 999
+turns of work. The keys keep working meanwhile. Taking a turn back replays the walk, so in that
+kitchen it takes about half a second after 2,000 turns.
