@@ -8,7 +8,7 @@ import ./sample { sketch }
 // Each cook's steps, waits, work and idle turns, and the turn on which the last dish was served.
 fn counts(rows: [Str], work: Jobs) -> Text {
   var state = Rush.new(sketch(rows), work)
-  for _ in 0..200 { autopilot.finish_turn(edit state) }
+  for _ in 0..300 { autopilot.finish_turn(edit state) }
   expect state.is_over()
   tallies = state.cooks
     .map(cook => cook.tally)
@@ -179,6 +179,20 @@ test "a dish that needs only the station that it's in comes out as soon as it's 
 test "if that station has a twin, the dish is left in until the twin is empty" {
   work = orders_of(["Tart Twice"], ["Tart: Rack*1+12", "Twice: Rack*1+1, Rack"])
   expect turns_at("Rack", 1, ["R1R"], work) == [2, 15, 16]
+}
+
+test "a dish that only needs turning doesn't wait for the other grill" {
+  rows: [Str] = ["#G#G#", "..1.."]
+  work = orders_of(["Stew Burger"], ["Stew: Grill*1+100", "Burger: Grill*1+5, Grill*1+5"])
+  expect turns_at("Grill", 1, rows, work).last() == 18
+  expect counts(rows, work) == "5 0 6 94 on turn 105"
+}
+
+test "nor does one that needs plain work in its oven wait for a colleague's" {
+  rows: [Str] = ["#v#v#C", "..1.2.", "......"]
+  work = orders_of(["Glaze", "Roast"], ["Glaze: Oven*2+3, Oven", "Roast: Oven*2+200"])
+  expect turns_at("Oven", 0, rows, work).last() == 8
+  expect counts(rows, work) == "0 0 5 3, 0 0 4 200 on turn 204"
 }
 
 test "when two ready dishes each need the other's station, the earlier order comes out" {

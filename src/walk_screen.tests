@@ -233,3 +233,16 @@ test "in a jam, only the dish that stays in is blamed on a full station" {
   expect screen.contains("Press Space to unload Oven.")
   expect screen.contains("1 Pie: ready\n2 Loaf: ready, but Oven is full")
 }
+
+test "a dish that only needs turning is never said to wait for a full grill" {
+  work = orders_of(["Stew Burger"], ["Stew: Grill*1+100", "Burger: Grill*1+5, Grill*1+5"])
+  var state = App.new(Plan { room: sketch(["#G#G#", "..1.."]), work }), scroll = Scroll.following
+  for turn in 1..=105 {
+    screen = screen_after("a", (edit provider) => with ui.View = edit provider {
+      _ = show(edit state, edit scroll)
+    })
+
+    expect not screen.contains("ready, but Grill is full")
+    expect screen.contains("Every dish is served") == (turn == 105)
+  }
+}
