@@ -94,5 +94,15 @@ pub fn stations(room: Layout, booked: Bookings, turn: Size, crew: [Cook]) -> Lis
     result.has(station) == any dish in staying { dish.station == station }
   }
 
+  // No dish is kept waiting in a station that would do for its next stage.
+  claim every station in result {
+    any cook in crew {
+      any at in [cook.done, cook.second] {
+        is_ready(booked, turn, cook, at, station)
+          and not room.is_station(station, cook.tasks[at + 1].stage.station)
+      }
+    }
+  }
+
   jams.without_jams(blocked_dishes(room, booked, turn, crew)).map(dish => dish.station)
 }

@@ -176,6 +176,8 @@ fn PlainRush.waits(self) -> Map<Int, List<Int>> {
       if @stations[at].dish?.turns_to_cook != 0 or cook.station == at { continue }
 
       next = order.stages_left.get(1) else continue
+      if next.station == @stations[at].name { continue }
+
       places = @named(next.station)
         .filter(station => route_length(@floor, [station], cook.square) is not none)
       if places.all(station => station.is_full(@turn)) {
