@@ -1,11 +1,7 @@
 # Notes
 
 ## Open questions
-**Which dish should come out when ready dishes wait only for each other?** Leaving them all in, as the
-ticket asks, would jam the rush for good, against rule 6. That happens with `Oven*2+3, Oven` and one
-oven, or when a Pie in the Oven needs the Rack and the dish on the Rack needs the Oven. For now, once
-every dish in such a jam is ready, just one comes out and is carried: the lowest-numbered cook's, and
-the earlier of their two. A dish that only waits behind a jam stays in.
+None.
 
 ## Rules that must always hold
 1. A dish advances only at the right station, and in recipe order.
@@ -24,6 +20,7 @@ the earlier of their two. A dish that only waits behind a jam stays in.
 11. A dish that's left in keeps its station full until its own cook has unloaded it.
 12. Leaving dishes in changes no count of a rush in which no ready dish ever finds its next stations
     all full.
+13. A ready dish is never left in if its own station would do for its next stage.
 
 ## Other rules
 The owner has settled these:
@@ -31,6 +28,8 @@ The owner has settled these:
 - The lower number has the right of way, and she is cook 1.
 - All orders are there at the start, and each names its cook.
 - A colleague with no open route heads straight for their station, and may wait at a door on the way.
+- Once every dish in a jam is ready, just one comes out and is carried: the lowest-numbered cook's,
+  and the earlier of their two. A dish that only waits behind a jam stays in.
 
 The maps:
 - A map's border has ◀, ▲, ▶ or ▼ on just the sides where squares are hidden, clear of its title.
@@ -55,9 +54,9 @@ Dishes that cook alone:
   orders: the first that's ready to unload, or else the first that isn't cooking and has a station
   in reach that isn't full. With neither, they're idle for that whole turn.
 - A ready dish is left in while every station for its next stage that its cook could reach is full,
-  unless it's the one that ends a jam. Its own station counts as full too. That's decided as each
-  turn starts, and its order is then passed over as if it were cooking. An unloading that has begun
-  is finished, and nothing is reserved.
+  unless that stage names the station that it's in, or it's the one that ends a jam. That's decided
+  as each turn starts, and its order is then passed over as if it were cooking. An unloading that
+  has begun is finished, and nothing is reserved.
 - Idle cooks move last. A turn in which one doesn't move is idle, and isn't a wait for squeezing.
   A wait in the turn before still allows a squeeze, even if it was for another order.
 - When she's to unload, only the station with her dish is her next station. When she's idle, none is.

@@ -58,9 +58,11 @@ it, and both numbers go from 1 to 999.
   order is passed over as if it were still cooking, and Walk lists it as "2 Pie: ready, but Rack is
   full". A station that's merely in use holds nothing up. An unloading that has begun is finished,
   and nothing is reserved, so the cook carries the dish if the next station fills meanwhile.
-- Ready dishes that wait only for each other's stations are a **jam**, as `Oven*2+3, Oven` is with
-  one oven. So that the rush ends, one of them comes out anyway: the lowest-numbered cook's, and the
-  earlier of their two.
+- A dish whose next stage names the station that it's in, as in `Grill*1+5, Grill*1+5`, is never left
+  in. It's unloaded and goes on as usual, and the station isn't kept for it.
+- Ready dishes that wait only for each other's stations are a **jam**, as when a Pie in the Oven
+  needs the Rack and a Loaf on the Rack needs the Oven. So that the rush ends, one of them comes out
+  anyway: the lowest-numbered cook's, and the earlier of their two.
 - **Idle cooks yield to all the others,** whatever their numbers. A colleague stays put, and you may
   walk, unless you've been squeezed past in that turn. Standing still counts as idle, and not as a wait.
 
@@ -77,9 +79,9 @@ Proved, for any moves in any kitchen:
   its own cook, after its whole cooking time. Nothing else is ever unloaded.
 - As each turn starts, each cook who isn't in the middle of a task takes an order by the rule above,
   or is idle. That costs them nothing, and nobody becomes idle or stops being so during a turn.
-- A dish is left in only if it's ready, its unloading hasn't begun, and it has a next stage whose
-  stations in reach are all full. Every such dish is left in, except to end a jam, and the dishes
-  that stay in never make one.
+- A dish is left in only if it's ready, its unloading hasn't begun, its own station won't do for its
+  next stage, and those in reach that would are all full. Every such dish is left in, except to end
+  a jam, and the dishes that stay in never make one.
 - A task that's begun goes on, and a legal step or turn of work never becomes a wait.
 - Cooks move in order of their numbers, with the idle ones last. A cook squeezes only past one who's
   later in that order, after a wait, and never past one who's in the middle of a task.

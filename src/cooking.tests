@@ -176,9 +176,15 @@ test "a dish that needs only the station that it's in comes out as soon as it's 
   expect counts(one_rack, helpers.one_each(["Oven*2+3, Oven"])) == "0 0 5 3 on turn 8"
 }
 
-test "if that station has a twin, the dish is left in until the twin is empty" {
+test "if that station has a twin, the dish comes out although the twin is full" {
   work = orders_of(["Tart Twice"], ["Tart: Rack*1+12", "Twice: Rack*1+1, Rack"])
-  expect turns_at("Rack", 1, ["R1R"], work) == [2, 15, 16]
+  expect turns_at("Rack", 1, ["R1R"], work) == [2, 4, 5]
+}
+
+test "a station isn't reserved for the dish that has just come out of it" {
+  work = helpers.one_each(["Coffee*2, Grill*1+9", "Grill*1+2, Grill"])
+  expect turns_at("Grill", 0, ["C1G2"], work) == [5, 15]
+  expect turns_at("Grill", 1, ["C1G2"], work) == [1, 4, 16]
 }
 
 test "a dish that only needs turning doesn't wait for the other grill" {

@@ -24,9 +24,12 @@ spec fn is_next_station(room: Layout, cook: Cook, at: Size, station: Square) -> 
     and room.is_station(station, cook.tasks[at + 1].stage.station)
 }
 
-// The dish is ready, and every station in reach for its next stage is full.
+// The dish is ready, its own station won't do for its next stage, and every one in reach that would
+// is full.
 spec fn is_blocked(room: Layout, booked: Bookings, turn: Int, cook: Cook, at: Size) -> Bool {
-  any station in cook.reach[..] { is_ready(booked, turn, cook, at, station) }
+  any station in cook.reach[..] {
+    is_ready(booked, turn, cook, at, station) and not is_next_station(room, cook, at, station)
+  }
     and every next in cook.reach[..] {
       if is_next_station(room, cook, at, next) { bookings.is_full(booked.all, next, turn) }
     }
@@ -43,6 +46,7 @@ spec fn describes(
 ) -> Bool {
   is_blocked(room, booked, turn, cook, at)
     and is_ready(booked, turn, cook, at, dish.station)
+    and not is_next_station(room, cook, at, dish.station)
     and every next: Square {
       dish.next_stations.has(next) == is_next_station(room, cook, at, next)
     }
@@ -55,9 +59,11 @@ fn blocked_dish(room: Layout, booked: Bookings, turn: Size, cook: Cook, at: Size
   (task, next) = (try cook.tasks.get(at), try cook.tasks.get(at + 1))
   if task.action is not :unload or next.order != task.order { return none }
 
-  station = try cook.reach.first_where(
-    each => booked.admits(each, turn, cook.number, task) and booked.is_free(each, turn)
-  )
+  station = try cook.reach.first_where(each => {
+    booked.admits(each, turn, cook.number, task)
+      and booked.is_free(each, turn)
+      and not room.is_station(each, next.stage.station)
+  })
 
   next_stations = cook.reach.filter(each => room.is_station(each, next.stage.station))
   if next_stations.any(each => booked.dish_in(each, turn) is none) { return none }
