@@ -48,6 +48,20 @@ test "walking the sample writes no file" {
   expect main() == 0 and not io.exists("sample-cafe.json")
 }
 
+test "the baseline that a look at Compare sets is saved, with no other key" {
+  run_as_written()
+  io.save("sample-cafe.json", plan_file.encode(Plan { room: sample.cafe(), work: sample.dinner() }))
+  Stdin.after(1s, "5")
+  Stdin.after(3s, "q")
+  _ = tasks.all(
+    () => { expect main() == 0 },
+    () => {
+      _ = tasks.sleep(2s)
+      expect plan_file.decode(io.read("sample-cafe.json")).baseline == sample.cafe()
+    },
+  )
+}
+
 test "an edit is there on the next run, however this one ends" {
   run_as_written()
   Stdin.after(1s, "4a{each("q", "\x03")}")

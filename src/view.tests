@@ -2,6 +2,7 @@ import random
 import ./app { Plan }
 import ./grid { Square }
 import ./helpers { marks, one_each, screen_after }
+import ./jobs { Jobs }
 import ./layout { Layout, Station }
 import ./sample { sketch }
 
@@ -202,6 +203,34 @@ test "the first layout that's walked or rearranged is the baseline, if it can co
 
 test "an edit that's undone after a walk is compared with the layout that was walked" {
   expect after("2lx1.2u5").screen.contains("All 6 8 +2")
+}
+
+fn new_file() -> Plan { Plan { room: Layout.bare(12, 7), work: Jobs {} } }
+
+// This leaves Layout's cursor on the grill.
+const enter_toast = "cllllsGrill\r3aToast: Grill*2\r4a"
+
+test "the layout that Compare showed is still before, once a station has been added" {
+  looked = after("{enter_toast}5", new_file())
+  expect looked.screen.contains("All 3 3 0")
+
+  screen = after("2llsGrill\r5", looked.plan).screen
+  expect screen.contains("All 3 1 -2")
+  expect screen.contains("Now: 2 fewer steps and the same waits. Done on turn 3, against 5 before.")
+}
+
+test "a station that's added before the first look is in both layouts" {
+  expect after("{enter_toast}2hhsGrill\r5", new_file()).screen.contains("All 1 1 0")
+}
+
+test "undoing a carry doesn't take back a baseline that Compare has shown" {
+  carried = "{enter_toast}2\rh\r5"
+  expect after(carried, new_file()).screen.contains("All 3 2 -1")
+  expect after("{carried}2uhsGrill\r5", new_file()).screen.contains("All 3 1 -2")
+}
+
+test "looking at Compare leaves nothing to undo" {
+  expect after("2lx5u").plan == Plan { ..galley(), baseline: sketch(["X...F", "1...."]) }
 }
 
 // Cooks 1 and 3 both want a grill. In the baseline there's only one, so cook 3 has to queue.
