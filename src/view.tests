@@ -233,6 +233,94 @@ test "looking at Compare leaves nothing to undo" {
   expect after("2lx5u").plan == Plan { ..galley(), baseline: sketch(["X...F", "1...."]) }
 }
 
+// Each of these starts and ends in Layout, with the cursor at the top left.
+table Errand   | keys: Str {
+  draw         | "j k"
+  carry        | "ll\rj\rkhh"
+  add_order    | "4a2"
+  remove_order | "4x2"
+  walk         | "1.2"
+  look         | "52"
+  replace      | "5b2"
+  swap         | "5s2"
+  undo         | "u"
+}
+
+// The layouts that a plan should have, from the words of NOTES.md. Every one of them can cook the
+// orders, if there are any.
+data Layouts { room: Layout, baseline: Layout? = none, orders: Int = 0 }
+
+data PlainHistory {
+  now: Layouts,
+  edits: List<(Errand, Layouts)> = [],
+  shown: List<Layout> = [],
+  is_walked: Bool = false,
+}
+
+fn PlainHistory.look(edit self) {
+  if @now.orders == 0 { return }
+
+  before = copy @now.baseline else @now.room
+  @now.baseline = before
+  @shown.push(before)
+}
+
+fn PlainHistory.undo(edit self) {
+  (errand, before) = @edits.pop() else return
+  (@now.room, @now.orders) = (before.room, before.orders)
+  is_kept = @is_walked or @shown.any(room => room == @now.baseline)
+  if errand is :replace | :swap or (errand is :carry and not is_kept) {
+    @now.baseline = before.baseline
+  }
+}
+
+fn PlainHistory.run(edit self, errand: Errand) {
+  if errand is :replace | :swap { @look() }
+
+  before = copy @now
+  needs_baseline = before.baseline is none and before.orders > 0
+  match errand {
+    :draw => {
+      corner = Square { x: 0, y: 1 }
+      @now.room.tiles.set(corner, if before.room.is_floor(corner) { :counter } else { :floor })
+    }
+    :carry => {
+      if needs_baseline { @now.baseline = before.room }
+      @now.room.exchange(Square { x: 2, y: 0 }, Square { x: 2, y: 1 })
+    }
+    :add_order => @now.orders += 1
+    :remove_order => if before.orders > 0 { @now.orders -= 1 }
+    :replace => @now.baseline = before.room
+    :swap => if before.baseline is some(room) {
+      @now = Layouts { ..before, room, baseline: before.room }
+    }
+    :walk => {
+      if needs_baseline { (@now.baseline, @is_walked) = (before.room, true) }
+      return
+    }
+    :look => return @look()
+    :undo => return @undo()
+  }
+
+  if @now != before { @edits.push((errand, before)) }
+  if errand is :replace | :swap { @look() }
+}
+
+test "a baseline that Compare has shown changes only by b, s or undoing one of those" (seed: u32) {
+  room = sketch(["1.F", "..#"])
+  var rng = random.new(seed), plain = PlainHistory { now: Layouts { room } }
+  var state = App.new(Plan { room, work: Jobs { ..one_each(["Fridge"]), orders: [] } })
+  var view = View.new(state), session = ui.Session.new((80, 24))
+  for _ in 0..20 {
+    errand = Errand.all.get(rng.below(14)) else Errand.undo
+    plain.run(errand)
+    session.send_keys(errand.keys)
+    _ = session.render((edit provider) => with ui.View = edit provider { view.show(edit state) })
+    expect state.plan.room == plain.now.room and state.plan.work.orders.size == plain.now.orders
+    expect state.plan.baseline == plain.now.baseline
+  }
+}
+
 // Cooks 1 and 3 both want a grill. In the baseline there's only one, so cook 3 has to queue.
 fn second_grill() -> Plan {
   var work = one_each(["Grill*5", "Grill"])
