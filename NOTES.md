@@ -21,6 +21,7 @@ None.
 12. Leaving dishes in changes no count of a rush in which no ready dish ever finds its next stations
     all full.
 13. A ready dish is never left in if its own station would do for its next stage.
+14. A baseline that Compare has shown changes only when I replace it, swap it or undo one of those.
 
 ## Other rules
 The owner has settled these:
@@ -81,8 +82,9 @@ The rest:
   working in the wrong place, costs a wait. Walking into her next station works at that very one,
   unless it's an oven, and costs a wait if it's in use.
 - Beside two free stations of one name, Space and a colleague take the first in reading order.
-- The first layout that's walked or rearranged, while it can cook the orders, becomes the baseline.
-  Undoing that rearrangement takes the choice back, but no undo takes back one made by a walk.
+- The first layout that's compared, walked or rearranged, while it can cook the orders, becomes the
+  baseline. Undoing that rearrangement takes the choice back, unless Compare has shown that layout
+  as "before". No undo takes back one made by a walk or a look.
   If the baseline can't cook later orders, there's no comparison until she chooses a new one.
 - Any edit restarts the walk. Walks and the undo history aren't saved, but both layouts are.
 - A typed station name takes the spelling that either layout or a recipe already has, whatever its

@@ -30,6 +30,14 @@ squares left of Prep. Then press 5:
 
     Now: 154 fewer steps and 5 more waits. Done on turn 142, against 172 before.
 
+## The baseline
+Compare's "before" is the **baseline**, which is saved with the plan. A new kitchen has none. Once it
+can cook the orders, its layout becomes the baseline as soon as you look at Compare, walk a turn or
+carry something. For a carry, that's the layout from before the move. No other edit sets one.
+
+Once Compare has shown a baseline, only b and s there, or undoing them, change it. Until then,
+undoing the carry that set it takes it back. Looking and walking leave nothing to undo.
+
 ## How a rush goes
 - In each turn, every cook takes a step, works, waits or is idle. They move in order of their numbers,
   but idle cooks come after all the others.
@@ -97,6 +105,9 @@ Proved, for any moves in any kitchen:
   chosen as a colleague's.
 - The walk and the comparison are always of the current layouts and orders, after an undo too, and
   both sides of a comparison have identical tasks. An edit or an undo restarts the walk.
+- An undo brings back the layout and the orders from before the edit. It leaves alone a baseline
+  that Compare has shown, unless it undoes b or s. Keeping track of what was shown, and of which
+  edits were b or s, is only tested.
 - A map's view is always within its room. If there's space to show a square at all, each scroll
   toward a hidden one brings it one square nearer.
 

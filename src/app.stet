@@ -30,9 +30,14 @@ pub type Prepared<T> = ready(T) | not_ready(NotReady)
 // Cook 1's counts from a rush that the owner walked to the end of her tickets.
 type HandWalk { room: Layout, work: Jobs, tally: Tally }
 
+// An edit that can be undone. Only replacing the baseline and swapping it count as choosing it.
+type Edit { before: Frozen<Plan>, chooses_baseline: Bool }
+
 pub type App {
   pub readonly plan: Plan,
-  earlier_plans: List<Frozen<Plan>> = [],
+  edits: List<Edit> = [],
+  // The layouts that Compare has shown as "before" in this run.
+  shown_baselines: List<Frozen<Layout>> = [],
   pub readonly walk: Prepared<Walk>,
   pub readonly comparison: Prepared<Comparison>,
   hand_walks: List<Frozen<HandWalk>> = [],
@@ -85,18 +90,18 @@ fn App.switch_to(edit self, take plan: Plan) {
   @plan = plan
 }
 
-pub fn App.set_plan(edit self, take plan: Plan) {
+fn App.set_plan(edit self, take plan: Plan, chooses_baseline: Bool = false) {
   claim @plan == plan
   claim if plan != old @plan {
-    has_restarted(self) and @earlier_plans.last() is some(earlier) and earlier == old @plan
+    has_restarted(self) and @edits.last() is some(last) and last.before == old @plan
   }
 
   if plan == @plan { return }
-  @earlier_plans.push(Frozen.of(@plan))
+  @edits.push(Edit { before: Frozen.of(@plan), chooses_baseline })
   @switch_to(plan)
 }
 
-// Every edit goes through here. One that fails changes nothing.
+// Edits the current layout or the jobs. An edit that fails changes nothing.
 pub fn App.change<E>(edit self, apply: fn(edit Plan) fails E) {
   var plan = copy @plan
   apply(edit plan)
@@ -104,13 +109,51 @@ pub fn App.change<E>(edit self, apply: fn(edit Plan) fails E) {
 }
 
 pub fn App.undo(edit self) {
-  claim if (old @earlier_plans).last() is some(earlier) { earlier == @plan and has_restarted(self) }
+  claim if (old @edits).last() is some(last) {
+    is_kept = (old self).is_baseline_shown() and not last.chooses_baseline
+    @plan.room == last.before.room
+      and @plan.work == last.before.work
+      and @plan.baseline == (if is_kept { old @plan.baseline } else { last.before.baseline })
+      and has_restarted(self)
+  }
 
-  if @earlier_plans.pop() is some(plan) { @switch_to(plan) }
+  last = @edits.pop() else return
+  var plan: Plan = last.before
+  if @is_baseline_shown() and not last.chooses_baseline { plan.baseline = @plan.baseline }
+  @switch_to(plan)
 }
 
-// The first layout that's walked or rearranged becomes the baseline, if it can cook the orders.
+// A layout that's walked or rearranged becomes the baseline if there's none, and it can cook the
+// orders.
 fn App.needs_baseline(self) -> Bool { @plan.baseline is none and @walk is :ready(_) }
+
+fn App.is_baseline_shown(self) -> Bool {
+  @plan.baseline is some(baseline) and @shown_baselines.any(shown => shown.tiles == baseline.tiles)
+}
+
+// Compare calls this whenever it's on the screen. Looking isn't an edit, so it can't be undone.
+pub fn App.keep_shown_baseline(edit self) {
+  claim if @comparison is :ready(comparison) {
+    @plan.baseline == comparison.before.room and @is_baseline_shown()
+  }
+
+  claim identical(@comparison, old @comparison) and identical(@edits, old @edits)
+
+  if @comparison is not :ready(_) or @is_baseline_shown() { return }
+
+  baseline = copy @plan.baseline else @plan.room
+  @plan.baseline = baseline
+  @shown_baselines.push(Frozen.of(baseline))
+}
+
+pub fn App.replace_baseline(edit self) {
+  @set_plan(Plan { ..@plan, baseline: @plan.room }, chooses_baseline: true)
+}
+
+pub fn App.swap_layouts(edit self) {
+  room = @plan.baseline else return
+  @set_plan(Plan { ..@plan, room, baseline: @plan.room }, chooses_baseline: true)
+}
 
 pub fn App.rearrange(edit self, from: Square, to: Square) {
   if from == to { return }
@@ -126,7 +169,7 @@ pub fn App.play(edit self, move: Move) {
     // A walk isn't an edit, so no undo takes this back.
     baseline = copy @plan.room
     @plan.baseline = baseline
-    for edit earlier in @earlier_plans { earlier.edit_value(plan => plan.baseline = baseline) }
+    for edit each in @edits { each.before.edit_value(plan => plan.baseline = baseline) }
   }
 
   if edit @walk is :ready(walk) {

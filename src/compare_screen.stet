@@ -37,6 +37,8 @@ pub fn CompareScreen.new() -> CompareScreen { CompareScreen {} }
 
 // Returns whether either map is cut off.
 pub fn CompareScreen.show(edit self, edit state: App, edit scroll: Scroll) -> Bool {
+  state.keep_shown_baseline()
+
   var is_cut_off = false
   match state.comparison {
     :ready(comparison) => {
@@ -57,13 +59,8 @@ pub fn CompareScreen.show(edit self, edit state: App, edit scroll: Scroll) -> Bo
 
   // These work during a replay too, but then 80 columns have no room to name them.
   (baseline_help, swap_help) = if is_replaying(state) { ("", "") } else { ("baseline", "swap") }
-  if ui.is_pressed(:char('b'), help: baseline_help) {
-    state.change((edit plan) => plan.baseline = plan.room)
-  }
-
-  if ui.is_pressed(:char('s'), help: swap_help) and state.plan.baseline is some(baseline) {
-    state.set_plan(app.Plan { ..state.plan, room: baseline, baseline: state.plan.room })
-  }
+  if ui.is_pressed(:char('b'), help: baseline_help) { state.replace_baseline() }
+  if ui.is_pressed(:char('s'), help: swap_help) { state.swap_layouts() }
 
   is_cut_off
 }
