@@ -352,14 +352,52 @@ test "both of the comparison's maps mark a station while it's full" {
   expect after("5r{".".repeat(turn)}", plan).screen.count(oven) == 2
 }
 
-test "the comparison shows the idle turns that a second oven saves" {
-  pizza = "3\r{erase_line}Pizza: Fridge, Prep*2, Oven*2+120, Pass\r"
-  cafe = Plan { room: sample.cafe(), work: sample.dinner() }
-  var state = App.new(after("{pizza}5b2llllsOven\rd", cafe).plan)
+// The sample, as the program opens it.
+fn cafe() -> Plan {
+  Plan { room: sample.cafe(), work: sample.dinner(), baseline: sample.cafe() }
+}
+
+// What Compare shows after these keys, once the replay has ended.
+fn compared(keys: Str, plan: Plan = cafe()) -> Text {
+  var state = App.new(after(keys, plan).plan)
   var view = View.new(state)
   state.advance_comparison(1000)
-  screen =
-    screen_after("5", (edit provider) => with ui.View = edit provider { view.show(edit state) })
+  screen_after("5", (edit provider) => with ui.View = edit provider { view.show(edit state) })
+}
+
+const to_oven = "2llllll"
+const door_warning = "Not every Oven has a door."
+
+test "an oven that's cleared and added again has its door, and so has a second one" {
+  again = "{to_oven}xsoven\r"
+  expect after(again, cafe()).screen.contains("Oven, door opens south")
+  expect compared(again).contains("The layouts are the same")
+
+  screen = compared("{again}llsOven\r")
+  expect screen.contains(
+    "Now: 44 fewer steps and 6 more waits. Done on turn 162, against 172 before."
+  )
+  expect not screen.contains("Not every")
+}
+
+test "a saving that comes of removing a door has a warning" {
+  screen = compared("{to_oven}d")
+  expect screen.contains(
+    "Now: 20 fewer steps and 1 more wait. Done on turn 176, against 172 before."
+  )
+  expect screen.contains(door_warning) and marks(screen) == ""
+
+  restored = compared("{to_oven}dd")
+  expect restored.contains("The layouts are the same") and not restored.contains("Not every")
+}
+
+test "the layout's keys say that d also removes a door" {
+  expect after("2").screen.contains("d turn or remove its door\n")
+}
+
+test "the comparison shows the idle turns that a second oven saves" {
+  pizza = "3\r{erase_line}Pizza: Fridge, Prep*2, Oven*2+120, Pass\r"
+  screen = compared("{pizza}5b2llllsOven\rd")
   expect screen.contains(
     "│ Steps Waits Idle │\n│Cook before now change before now change before now change │"
   )
@@ -371,13 +409,8 @@ test "the comparison shows the idle turns that a second oven saves" {
 
 test "the comparison shows the idle turns that a second rack saves" {
   pizza = "3\r{erase_line}Pizza: Fridge, Prep*2, Oven*2+30, Rack*1+60, Pass\r"
-  cafe = Plan { room: sample.cafe(), work: sample.dinner() }
   racks = "2{"j".repeat(6)}lllllsRack\r5b2llsRack\r"
-  var state = App.new(after(pizza + racks, cafe).plan)
-  var view = View.new(state)
-  state.advance_comparison(1000)
-  screen =
-    screen_after("5", (edit provider) => with ui.View = edit provider { view.show(edit state) })
+  screen = compared(pizza + racks)
   expect screen.contains("All 498 496 -2 22 22 0 887 525 -362 │")
   expect screen.contains(
     "Now: 2 fewer steps and the same waits. Done on turn 350, against 490 before."
@@ -492,11 +525,11 @@ test "while a map is cut off, the keys that scroll it are named, on one line of 
 }
 
 test "the sample cafe fits, so it has no marks and scrolling changes nothing" {
-  cafe = Plan { room: sample.cafe(), work: sample.dinner() }
+  plan = Plan { ..cafe(), baseline: none }
   (setup, keys) = each(("1", "LJ"), ("5", "lj"), ("5r.", "lj"), ("2", ""))
-  typed = after(setup, cafe)
+  typed = after(setup, plan)
   expect marks(typed.screen) == "" and not typed.screen.contains("scroll")
-  expect after("{setup}{keys}", cafe) == typed
+  expect after("{setup}{keys}", plan) == typed
 }
 
 test "however she walks among dishes that cook alone, the screens show each turn" (seed: u32) {
