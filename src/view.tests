@@ -391,6 +391,50 @@ test "a saving that comes of removing a door has a warning" {
   expect restored.contains("The layouts are the same") and not restored.contains("Not every")
 }
 
+// Three rows of three, with some ovens that have lost their doors.
+fn random_room(edit rng: random.Rng) -> Layout {
+  rows = List.filled_by(3, _ => List.filled_by(3, _ => "...##1Gv<"[rng.below(9)]).utf8_lossy())
+  var room = sketch(rows.map(row => row[..]))
+  for square in room.stations_named("Oven") {
+    if rng.below(2) == 0 { room.tiles.set(square, :station(Station { name: "Oven" })) }
+  }
+
+  room
+}
+
+// For each station of this name, in either layout, whether it has a door.
+fn doors_of(name: Str, rooms: [Layout]) -> List<Bool> {
+  rooms.flat_map(room => room.stations_named(name).map(square => room.door_of(square) is not none))
+}
+
+test "a new station has a door just if a namesake has, and a renamed one is as it was" (seed: u32) {
+  var rng = random.new(seed)
+  (room, baseline) = (random_room(edit rng), random_room(edit rng))
+  square = Square { x: rng.below(3), y: rng.below(3) }
+  name = ["Oven", "Oven", "Grill"][rng.below(3)]
+
+  var expected = copy room
+  if room.tiles.at(square) is :station(station) {
+    expected.tiles.set(square, :station(Station { ..station, name }))
+  } else {
+    expected.tiles.set(square, :station(Station { name }))
+    if doors_of(name, [room, baseline]).has(true) { expected.turn_door(square) }
+  }
+
+  keys = "2{"l".repeat(square.x)}{"j".repeat(square.y)}s{erase_line}{name}\r"
+  plan = Plan { ..galley(), room, baseline }
+  expect after(keys, plan).plan == Plan { ..plan, room: expected }
+}
+
+test "Compare warns just while some ovens have a door and others don't" (seed: u32) {
+  var rng = random.new(seed)
+  (room, baseline) = (random_room(edit rng), random_room(edit rng))
+  doors = doors_of("Oven", [room, baseline])
+  screen = after("5", Plan { room, work: one_each(["Oven"]), baseline }).screen
+  expect screen.contains(door_warning) == (doors.has(true) and doors.has(false))
+  expect not screen.contains("Not every Grill")
+}
+
 test "the layout's keys say that d also removes a door" {
   expect after("2").screen.contains("d turn or remove its door\n")
 }
