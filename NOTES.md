@@ -91,6 +91,8 @@ The rest:
   case. In a file that's written by hand, names have to match exactly.
 - If an undo or a swap takes away the thing that she's carrying, she's left empty-handed.
 - An oven that's moved turns its door if that side is blocked.
+- Compare's warning about doors is there during a replay too, and when there's no comparison. Its
+  alphabetical order ignores case and accents.
 - A save that fails is shown, and tried again with the plan as it then is.
 - If something else changes the file during a run, it isn't overwritten. A plan that can't be saved
   is printed at the end, and the exit code is 1.

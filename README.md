@@ -14,7 +14,7 @@ screen, and q quits.
 | Screen | Keys |
 |-|-|
 | 1 Walk | Arrows or h, j, k, l walk cook (1). Space works from a ◆, and . waits. a makes the move that a colleague would, Backspace takes a turn back, and r restarts. H, J, K, L scroll the map. |
-| 2 Layout | Enter picks a thing up and puts it down. s adds a station, d gives it an oven door, c adds a cook, Space a counter, and x clears. [ ] - + move the walls. |
+| 2 Layout | Enter picks a thing up and puts it down. s adds a station, d adds, turns or removes its oven door, c adds a cook, Space a counter, and x clears. [ ] - + move the walls. |
 | 3 Recipes | a adds one, such as `Toast: Fridge, Grill*3, Pass`, where the grill takes three turns. `Oven*2+120` leaves a dish to cook. Enter edits, and x removes. |
 | 4 Orders | a adds one, Left and Right choose its dish, c its cook, and [ ] its place. x removes it. |
 | 5 Compare | r replays both layouts side by side. b makes the current one the baseline, and s swaps the two. Arrows or h, j, k, l scroll both maps. |
@@ -37,6 +37,15 @@ carry something. For a carry, that's the layout from before the move. No other e
 
 Once Compare has shown a baseline, only b and s there, or undoing them, change it. Until then,
 undoing the carry that set it takes it back. Looking and walking leave nothing to undo.
+
+## Doors
+A station that you add gets a door if any of that name, in either layout, has one. It opens where one
+press of d would put it: onto the first of north, east, south and west that's floor, if any is.
+Renaming leaves a door as it is.
+
+A missing door can look like a saving. So while some stations of a name have one and others don't,
+counting both layouts, Compare adds "Not every Oven has a door." It gives the first such name
+alphabetically.
 
 ## How a rush goes
 - In each turn, every cook takes a step, works, waits or is idle. They move in order of their numbers,

@@ -1,10 +1,11 @@
 // The owner's plan, and what she's doing with it. This module knows nothing about the screen.
+import text_search
 import unicode
 import ./comparisons { Comparison }
 import ./cooks { Tally }
 import ./grid { Square }
 import ./jobs { Jobs }
-import ./layout { Layout }
+import ./layout { Layout, Station }
 import ./readiness { NotReady }
 import ./rush { Move }
 import ./walks { Walk }
@@ -23,6 +24,30 @@ pub fn Plan.spelling(self, typed: Str, typed_with: [Text] = []) -> Text {
   in_baseline = @baseline?.station_names() else []
   known = @room.station_names() + in_recipes + in_baseline + typed_with
   known.first_where(name => unicode.name_key(name) == unicode.name_key(typed)) else typed
+}
+
+// The stations of both layouts.
+fn Plan.stations(self) -> List<Station> { @room.stations() + (@baseline?.stations() else []) }
+
+// Renames the station on this square, or adds one, which gets a door if any of that name has one.
+pub fn Plan.name_station(edit self, square: Square, typed: Str) {
+  name = @spelling(typed)
+  if @room.tiles.at(square) is :station(station) {
+    return @room.tiles.set(square, :station(Station { ..station, name }))
+  }
+
+  @room.tiles.set(square, :station(Station { name }))
+  if @stations().any(other => other.name == name and other.door is not none) {
+    @room.turn_door(square)
+  }
+}
+
+// The first name, alphabetically, that some stations have with a door and others without.
+pub fn Plan.name_with_mixed_doors(self) -> Text? {
+  stations = @stations()
+  with_door = Set.of(stations.filter(each => each.door is not none).map(each => each.name))
+  mixed = stations.filter(each => each.door is none and with_door.has(each.name))
+  mixed.min_by(each => text_search.fold(each.name))?.name
 }
 
 pub type Prepared<T> = ready(T) | not_ready(NotReady)

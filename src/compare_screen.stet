@@ -55,6 +55,10 @@ pub fn CompareScreen.show(edit self, edit state: App, edit scroll: Scroll) -> Bo
     }
   }
 
+  if state.plan.name_with_mixed_doors() is some(name) {
+    ui.text("Not every {name} has a door.", style: widgets.bad)
+  }
+
   @replay(edit state, edit scroll)
 
   // These work during a replay too, but then 80 columns have no room to name them.

@@ -135,12 +135,16 @@ pub fn Layout.resized(self, width: Int, height: Int) -> Layout? {
   room
 }
 
-// The name of each kind of station, once.
-pub fn Layout.station_names(self) -> List<Text> {
-  var names = List<Text>()
+pub fn Layout.stations(self) -> List<Station> {
+  var stations = List<Station>()
   for square in @tiles.squares() {
-    if @tiles.at(square) is :station(station) { names.push_unique(station.name) }
+    if @tiles.at(square) is :station(station) { stations.push(station) }
   }
 
-  names
+  stations
+}
+
+// The name of each kind of station, once.
+pub fn Layout.station_names(self) -> List<Text> {
+  Set.of(@stations().map(station => station.name)).keys()
 }

@@ -5,14 +5,14 @@ import ./app { App }
 import ./floor_map { Cell, FloorMap }
 import ./grid { Square }
 import ./jobs
-import ./layout { Station, Tile }
+import ./layout { Tile }
 import ./widgets { Draft }
 
 const keys = """
   arrows  move the cursor
   enter   pick up, put down
   s       add or rename a station
-  d       turn its oven door
+  d       turn or remove its door
   space   add or remove a counter
   c       add a cook
   x       clear the square
@@ -157,10 +157,7 @@ fn LayoutScreen.ask_for_name(edit self, edit state: App) {
         return
       }
 
-      state.change((edit plan) => {
-        door = if plan.room.tiles.at(@cursor) is :station(station) { station.door } else { none }
-        plan.room.tiles.set(@cursor, :station(Station { name: plan.spelling(typed), door }))
-      })
+      state.change((edit plan) => plan.name_station(@cursor, typed))
     }
   }
 

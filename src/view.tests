@@ -391,6 +391,13 @@ test "a saving that comes of removing a door has a warning" {
   expect restored.contains("The layouts are the same") and not restored.contains("Not every")
 }
 
+test "the warning gives the first name alphabetically, whatever its case and accents" {
+  (first, later) = each(("Grill", "Oven"), ("bin", "Wok"), ("Étuve", "Evier"))
+  (west, east) = each((first, later), (later, first))
+  screen = after("2lls{west}\rls{east}\r52dhd5").screen
+  expect screen.contains("Not every {first} has a door.") and screen.count("Not every") == 1
+}
+
 // Three rows of three, with some ovens that have lost their doors.
 fn random_room(edit rng: random.Rng) -> Layout {
   rows = List.filled_by(3, _ => List.filled_by(3, _ => "...##1Gv<"[rng.below(9)]).utf8_lossy())
@@ -441,7 +448,7 @@ test "the layout's keys say that d also removes a door" {
 
 test "the comparison shows the idle turns that a second oven saves" {
   pizza = "3\r{erase_line}Pizza: Fridge, Prep*2, Oven*2+120, Pass\r"
-  screen = compared("{pizza}5b2llllsOven\rd")
+  screen = compared("{pizza}5b2llllsOven\r")
   expect screen.contains(
     "│ Steps Waits Idle │\n│Cook before now change before now change before now change │"
   )
