@@ -365,6 +365,21 @@ fn compared(keys: Str, plan: Plan = cafe()) -> Text {
   screen_after("5", (edit provider) => with ui.View = edit provider { view.show(edit state) })
 }
 
+const how_to_keep = "To keep it, press s, correct it in Layout, and press s here again."
+const how_to_discard = "To discard it, and make the current layout the baseline, press b."
+
+test "after a station is renamed, Compare says how to keep the first layout" {
+  carry_fridge = "2j{"l".repeat(11)}\rjj{"h".repeat(6)}\r"
+  rename_grill = "2{"l".repeat(9)}s{erase_line}Griddle\r"
+  rewrite_burger = "3{down}\r{erase_line}Burger: Fridge, Griddle*4, Prep, Pass\r"
+  renamed = after(rename_grill + rewrite_burger, after(carry_fridge, cafe()).plan).plan
+
+  reason = "The baseline can't cook these orders. There's no station named Griddle."
+  expect compared("", renamed).contains("{reason}\n{how_to_keep}\n{how_to_discard}\n")
+  expect compared("5s{rename_grill}5s", renamed)
+    .contains("Now: 154 fewer steps and 5 more waits. Done on turn 142, against 172 before.")
+}
+
 const to_oven = "2llllll"
 const door_warning = "Not every Oven has a door."
 
