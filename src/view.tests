@@ -380,6 +380,23 @@ test "after a station is renamed, Compare says how to keep the first layout" {
     .contains("Now: 154 fewer steps and 5 more waits. Done on turn 142, against 172 before.")
 }
 
+test "whatever stops the baseline, Compare's first advice mends it and loses neither layout" {
+  (rows, correction): ([Str], Str) = each(
+    (["X#..#", "1...."], "llllsFridge\r"),
+    (["X#..F", "....."], "jc"),
+    (["X#..F", "1#..."], "jlx"),
+    (["X#^.F", "1...."], "llx"),
+  )
+
+  plan = Plan { ..galley(), room: sketch(["XF..#", "1...."]), baseline: sketch(rows) }
+  expect after("5", plan).screen.contains("{how_to_keep}\n{how_to_discard}\n")
+  expect after("5s2{correction}5s", plan).plan == Plan { ..plan, baseline: galley().room }
+  expect after("5b", plan).plan == Plan { ..plan, baseline: plan.room }
+
+  // Neither is any help while the current layout can't cook the orders.
+  expect not after(each("5s", "2x5"), plan).screen.contains(each(how_to_keep, how_to_discard))
+}
+
 const to_oven = "2llllll"
 const door_warning = "Not every Oven has a door."
 
