@@ -85,7 +85,7 @@ The rest:
 - The first layout that's compared, walked or rearranged, while it can cook the orders, becomes the
   baseline. Undoing that rearrangement takes the choice back, unless Compare has shown that layout
   as "before". No undo takes back one made by a walk or a look.
-  If the baseline can't cook later orders, there's no comparison until she chooses a new one.
+  If the baseline can't cook later orders, there's no comparison until she corrects or replaces it.
 - Any edit restarts the walk. Walks and the undo history aren't saved, but both layouts are.
 - A typed station name takes the spelling that either layout or a recipe already has, whatever its
   case. In a file that's written by hand, names have to match exactly.

@@ -38,6 +38,9 @@ carry something. For a carry, that's the layout from before the move. No other e
 Once Compare has shown a baseline, only b and s there, or undoing them, change it. Until then,
 undoing the carry that set it takes it back. Looking and walking leave nothing to undo.
 
+If only the baseline can't cook the orders, as after you rename a station, Compare says why. To keep
+it, press s, correct it in Layout, and press s in Compare again. To discard it, press b.
+
 ## Doors
 A station that you add gets a door if any of that name, in either layout, has one. It opens where one
 press of d would put it: onto the first of north, east, south and west that's floor, if any is.

@@ -48,7 +48,8 @@ pub fn CompareScreen.show(edit self, edit state: App, edit scroll: Scroll) -> Bo
     :not_ready(reason) => {
       if state.walk is :ready(_) {
         ui.text("The baseline can't cook these orders. {reason.message()}", style: widgets.bad)
-        ui.text("Press b to make the current layout the baseline.")
+        ui.text("To keep it, press s, correct it in Layout, and press s here again.")
+        ui.text("To discard it, and make the current layout the baseline, press b.")
       }
 
       ui.spacer()
