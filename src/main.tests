@@ -106,3 +106,29 @@ test "edits are saved as they're made, but not over someone else's" {
   expect io.read_text("sample-cafe.json") == "theirs"
   expect Stdout.out.contains("Not saved") and Stdout.out.contains(`"dish": "Pizza"`)
 }
+
+fn recipes_in(path: Path) -> List<Text> {
+  plan_file.decode(io.read(path)).work.recipes.map(recipe => recipe.name)
+}
+
+// Adds Soup to mine.json after 2 s, when another run has just saved Tea there.
+fn run_with_unsaved_soup() -> u8 {
+  run_as_written()
+  Env.arguments = ["mine.json"]
+  Env.trusts_arguments = true
+  Stdin.after(2s, "3aSoup: Prep\r")
+  (exit_code, _) = tasks.all(
+    () => main(),
+    () => {
+      _ = tasks.sleep(1s)
+      io.save("mine.json", `{"layout": {"rows": ["."]}, "recipes": ["Tea: Coffee"]}`)
+    },
+  )
+  exit_code
+}
+
+test "a plan that can't be saved is kept in a new file when the terminal is closed" {
+  Signals.after(5s, :hup)
+  expect run_with_unsaved_soup() == 1 and Stdout.out.contains("Not saved")
+  expect recipes_in("mine.json") == ["Tea"] and recipes_in("mine.json.unsaved-1") == ["Soup"]
+}

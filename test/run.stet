@@ -14,24 +14,38 @@ fn wait_for(terminal: net.Conn, edit screen: tui.Pane, text: Str) {
   }
 }
 
-// Opens plan.json, types each group of keys, waits for the text that goes with it, and quits.
-fn play(steps: [(Str, Str)]) {
+type Ending = quit | close_terminal
+
+// Opens plan.json, types each group of keys, waits for the text that goes with it, and ends. It
+// runs in another folder, since the program's limits have to allow a plan anywhere. `theirs` is
+// saved over the file once it's open.
+fn play(steps: [(Str, Str)], ending: Ending = :quit, theirs: Str? = none) {
+  io.make_folders("elsewhere")
   program = settings.program("PROGRAM") else panic("PROGRAM isn't set")
   options = exec.Start {
     input: :terminal,
     output: :terminal,
+    folder: "elsewhere",
     rows: 24,
     columns: 80,
     input_permit: exec.any_input(),
   }
 
-  :started(child) = exec.start("{program} plan.json", options) else panic("it didn't start")
+  :started(child) = exec.start("{program} ../plan.json", options) else panic("it didn't start")
   terminal = Exec.stream(child, :input) else panic("it has no terminal")
   var screen = tui.Pane.new(80, 24, 0)
   wait_for(terminal, edit screen, "Walk the Dinner Rush")
+  if theirs is some(text) { io.save("plan.json", text) }
+
   for (keys, text) in steps {
     terminal.add(keys.bytes)
     wait_for(terminal, edit screen, text)
+  }
+
+  if ending is :close_terminal {
+    Net.close(terminal)
+    _ = exec.wait_for_end(child)
+    return
   }
 
   terminal.add("q".bytes)
@@ -73,6 +87,11 @@ fn main() {
 
   // Both layouts are still there on the next run.
   play([("5", "Now: 2 fewer steps")])
+
+  // A recipe that can't be saved outlives the terminal.
+  play([("3aSoup: Prep\r", "Not saved")], ending: :close_terminal, theirs: "Tea")
+  if io.read_text("plan.json") != "Tea" { panic("their file was overwritten") }
+  if not io.read_text("plan.json.unsaved-1").contains("Soup") { panic("the recipe was lost") }
 
   io.save("plan.json", hotel())
   play([
