@@ -132,3 +132,64 @@ test "a plan that can't be saved is kept in a new file when the terminal is clos
   expect run_with_unsaved_soup() == 1 and Stdout.out.contains("Not saved")
   expect recipes_in("mine.json") == ["Tea"] and recipes_in("mine.json.unsaved-1") == ["Soup"]
 }
+
+// Arranges for the run to end after 5 s, in each way that it can handle.
+fn end_somehow() {
+  match each(0..4) {
+    0 => Stdin.after(5s, each("q", "\x03"))
+    1 => Signals.after(5s, each(:hup, :int, :quit, :term))
+    2 => {
+      Stdin.after(5s, "2")
+      Stdin.stays_open = false
+    }
+    else => {
+      // The terminal can't be put back.
+      Stdin.after(5s, "q")
+      Terminal.set_input_mode.answer_next(:done(:normal))
+      Terminal.set_input_mode.answer_next(:failed(:closed))
+    }
+  }
+}
+
+test "however a run ends, an unsaved plan is printed, and kept in a file that the message names" {
+  end_somehow()
+  expect run_with_unsaved_soup() == 1 and Stdout.out.contains(`"Soup: Prep"`)
+  expect Log.lines.any(
+    line => line.contains("printed above") and line.contains("mine.json.unsaved-1")
+  )
+  expect io.list_names(".") == ["mine.json", "mine.json.unsaved-1"]
+  expect recipes_in("mine.json") == ["Tea"] and recipes_in("mine.json.unsaved-1") == ["Soup"]
+}
+
+test "an unsaved plan takes the lowest number that's free, and overwrites nothing" {
+  taken = [1, 2, 3].filter(_ => each(false, true))
+  for number in taken { io.save("mine.json.unsaved-{number}", "{number}") }
+
+  Stdin.after(5s, "q")
+  expect run_with_unsaved_soup() == 1
+
+  free = [1, 2, 3, 4].filter(number => not taken.has(number))[0]
+  expect recipes_in("mine.json.unsaved-{free}") == ["Soup"]
+  expect Log.lines.any(line => line.contains("mine.json.unsaved-{free}"))
+  for number in taken {
+    expect io.read_text("mine.json.unsaved-{number}") == "{number}"
+  }
+}
+
+test "if the new file can't be written either, the plan is only printed" {
+  Disk.denied = ["mine.json.unsaved-1"]
+  Stdin.after(5s, "q")
+  expect run_with_unsaved_soup() == 1 and Stdout.out.contains(`"Soup: Prep"`)
+  expect Log.lines.any(line => line.contains("can't save the plan, so it's printed above: "))
+  Disk.denied = []
+  expect io.list_names(".") == ["mine.json"]
+}
+
+test "a run whose last save works writes no other file, though an earlier one failed" {
+  run_as_written()
+  Disk.failing_syncs = 1
+  Stdin.after(1s, "4a")
+  Stdin.after(1700ms, "q")
+  expect main() == 0 and Stdout.out.contains("Not saved")
+  expect io.list_names(".") == ["sample-cafe.json"]
+}
