@@ -22,6 +22,7 @@ None.
     all full.
 13. A ready dish is never left in if its own station would do for its next stage.
 14. A baseline that Compare has shown changes only when I replace it, swap it or undo one of those.
+15. Keeping an unsaved plan never overwrites any file.
 
 ## Other rules
 The owner has settled these:
@@ -95,4 +96,5 @@ The rest:
   alphabetical order ignores case and accents.
 - A save that fails is shown, and tried again with the plan as it then is.
 - If something else changes the file during a run, it isn't overwritten. A plan that can't be saved
-  is printed at the end, and the exit code is 1.
+  is printed at the end, and the exit code is 1 unless a signal ended the run. It's first written to
+  FILE.unsaved-N, with the lowest N that no file, folder or link has.

@@ -50,6 +50,15 @@ A missing door can look like a saving. So while some stations of a name have one
 counting both layouts, Compare adds "Not every Oven has a door." It gives the first such name
 alphabetically.
 
+## If it says "Not saved"
+A save can fail, as when another run has changed the file. If a run ends that way, by q, a signal
+that it can handle or a closed terminal, it writes the plan to a new file beside the first. For
+mine.json that's mine.json.unsaved-1, or the lowest number that's free, and it opens like any plan.
+The plan is also printed, with a message that names the file.
+
+If that file can't be written either, as on a full disk or in a read-only folder, the plan is only
+printed. **Closing the terminal then loses it,** so quit with q, and copy it from the screen.
+
 ## How a rush goes
 - In each turn, every cook takes a step, works, waits or is idle. They move in order of their numbers,
   but idle cooks come after all the others.
@@ -122,6 +131,8 @@ Proved, for any moves in any kitchen:
   edits were b or s, is only tested.
 - A map's view is always within its room. If there's space to show a square at all, each scroll
   toward a hidden one brings it one square nearer.
+- Once the screen has closed, the plan is saved, or else the program tries to keep it in a new file.
+  For that it uses only a library call that refuses a name that's taken.
 
 Where the proofs stop:
 - They start from the plan as the program has read it. Reading a recipe's stations and times from
@@ -137,8 +148,9 @@ Where the proofs stop:
 - Two decisions are only tested: whether a layout can cook the orders at all, and which dish of a
   jam comes out.
 - They end at each cook's counts. The totals, the worn paths, your own row in Compare and the rest
-  of the screens are only tested. So are what each key does, editing, choosing the baseline, taking
-  turns back and saving.
+  of the screens are only tested. So are what each key does, editing, a new station's door,
+  choosing the baseline, taking turns back, saving, and the name and contents of an unsaved plan's
+  file.
 - The rest of scrolling is only tested: the marks on the border, following a cook, keeping Compare's
   two maps together, and leaving the plan and the counts alone.
 

@@ -2,5 +2,6 @@ stet 55 sha384:26ddffcae810c9e652173bd82c143449b901fbec22662ef3d37be99e9c436ea6b
 
 // All that this program may access. If its code needs more, stet check says what to add.
 limits src/main.stet
-  may edit args, sample-cafe.json
+  // FILE.unsaved-1 goes beside FILE, in any folder, and a limit has no way to name that.
+  may edit anything
   may run nothing

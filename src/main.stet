@@ -26,6 +26,9 @@ Options is cli.Cli { file as "FILE" }
 const time_to_stop = 5s
 const save_interval = 500ms
 
+// The limits have to allow any file, so this is what keeps the program to its own.
+claim never uses files except [Storage.open, Storage.save, Storage.keep_unsaved]
+
 type State { app: App, view: View, storage: Storage, save_problem: Text = "" }
 
 fn open(options: Options) -> Storage {
@@ -48,22 +51,45 @@ fn autosave(edit state: State) {
   if not state.save_problem.is_empty() { ui.text(state.save_problem, style: widgets.bad) }
 }
 
-// Takes over the terminal, runs the view until it ends, and then puts the terminal back.
-fn run_on_screen(edit state: State) -> ui.Ending {
+// Takes over the terminal, runs the view until it ends, and then puts the terminal back. Returns
+// the exit code.
+fn run_on_screen(edit state: State) -> u8 {
   options = ui.Options { uses_alt: false, uses_mouse: false }
   (ending, received) = terminal.full_screen(time_to_stop, screen => with ScreenIo = screen.io() {
     ui.run(edit state, options, (edit draft, edit provider) => with ui.View = edit provider {
       draft.view.show(edit draft.app)
       autosave(edit draft)
     })
-  })
+  }) catch e {
+    return io.report(1, "dinner_rush: can't use the terminal: {e}")
+  }
 
   // If a signal stopped the program, it exits by that signal once main has returned.
   if received is some(signal) { Signals.exit_with_signal(signal) }
-  ending
+
+  match ending {
+    :quit => 0
+    :interrupted => 130  // as a shell reports Ctrl-C
+  }
+}
+
+// The file is written first, since the terminal may have gone.
+fn end_unsaved(state: State, problem: io.Error) -> u8 {
+  kept_in: Path? = state.storage.keep_unsaved(state.app.plan) catch _ { none }
+  Console.print(plan_file.encode(state.app.plan))
+  path = kept_in
+    else return io.report(1, "dinner_rush: can't save the plan, so it's printed above: {problem}")
+
+  io.report(
+    1,
+    "dinner_rush: can't save the plan, so it's printed above: {problem}. It's also in {path}",
+  )
 }
 
 fn main() -> u8 {
+  // However the screen ends, the plan is then saved, or else an attempt is made to keep it.
+  claim after run_on_screen(_) returned _ { Storage.save returned _ or Storage.keep_unsaved called }
+
   options = cli.read<Options>("dinner_rush") catch e { return cli.report(e) }
   file = open(options) catch e {
     return match e {
@@ -75,17 +101,7 @@ fn main() -> u8 {
 
   opened = App.new(file.plan)
   var state = State { app: opened, view: View.new(opened), storage: file }
-  ending = run_on_screen(edit state) catch e {
-    return io.report(1, "dinner_rush: can't use the terminal: {e}")
-  }
-
-  state.storage.save(state.app.plan) catch e {
-    Console.print(plan_file.encode(state.app.plan))
-    return io.report(1, "dinner_rush: can't save the plan, so it's printed above: {e}")
-  }
-
-  match ending {
-    :quit => 0
-    :interrupted => 130  // as a shell reports Ctrl-C
-  }
+  exit_code = run_on_screen(edit state)
+  state.storage.save(state.app.plan) catch e { return end_unsaved(state, e) }
+  exit_code
 }

@@ -43,3 +43,18 @@ pub fn Storage.save(edit self, plan: Plan) {
   @plan = plan
   @unconfirmed = none
 }
+
+// Writes a plan that couldn't be saved to a new file beside this one, and returns its path.
+pub fn Storage.keep_unsaved(self, plan: Plan) -> Path {
+  // It never overwrites a file.
+  claim never uses files except [io.save_new]
+
+  contents = plan_file.encode(plan)
+  var number = 0
+  loop {
+    number += 1
+    path: Path = "{@path}.unsaved-{number}"
+    io.save_new(path, contents) catch io.Error { reason: :exists, .. } { continue }
+    return path
+  }
+}

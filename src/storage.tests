@@ -1,3 +1,4 @@
+import file_details
 import system { FakeDisk, FakeLog }
 import tasks
 import ./jobs { Jobs }
@@ -77,4 +78,31 @@ test "of three runs that save at once, one is kept and the others are told" {
 
   kept = saved_width()
   expect widths.has(kept) and were_saved == widths.map(width => width == kept)
+}
+
+test "three runs that keep their unsaved plans at once each get a file of their own" {
+  file = opened()
+  widths: List<Size> = [3, 4, 5]
+  paths = simulate(only: [], () => tasks.map(widths, width => file.keep_unsaved(plan_of(width))))
+  expect io.list_names(".") == [1, 2, 3].map(number => "plan.json.unsaved-{number}")
+  for at, path in paths {
+    expect Storage.open(path, plan_of(1)).plan == plan_of(widths[at])
+  }
+}
+
+test "a name that a folder or a link has isn't free for an unsaved plan" {
+  io.make_folders("plan.json.unsaved-1")
+  file_details.make_symlink("/tmp/missing", "plan.json.unsaved-2")
+  expect opened().keep_unsaved(plan_of(2)).display().ends_with("plan.json.unsaved-3")
+  expect not io.exists("/tmp/missing")
+}
+
+test "after a power cut, an unsaved plan's file is whole, or is missing and was never named" {
+  file = opened()
+  Disk.power_loss_after = each(0..=changes_in_a_save)
+  named: Path? = file.keep_unsaved(plan_of(2)) catch _ { none }
+  Disk.restart(each(0..4))
+  if named is not none or io.exists("plan.json.unsaved-1") {
+    expect Storage.open("plan.json.unsaved-1", plan_of(1)).plan == plan_of(2)
+  }
 }
