@@ -135,10 +135,13 @@ pub fn Layout.resized(self, width: Int, height: Int) -> Layout? {
   room
 }
 
+// Compare calls this for every frame, so it makes no list of the squares.
 pub fn Layout.stations(self) -> List<Station> {
   var stations = List<Station>()
-  for square in @tiles.squares() {
-    if @tiles.at(square) is :station(station) { stations.push(station) }
+  for y in 0..@tiles.height {
+    for x in 0..@tiles.width {
+      if @tiles.at(Square { x, y }) is :station(station) { stations.push(station) }
+    }
   }
 
   stations
