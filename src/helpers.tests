@@ -1,4 +1,3 @@
-import extra/term_ui as ui
 import ./jobs { Jobs, Order }
 
 // One order for each line of stations. The first is cook 1's, the second is cook 2's, and so on.
@@ -43,15 +42,6 @@ pub fn orders_of(lines: [Str], menu: [Str] = bakery_menu) -> Jobs {
   }
 
   work
-}
-
-// The text on a screen of 80 by 24 just after these keys, with each run of spaces shortened to one.
-pub fn screen_after(keys: Str, view: fn(edit ui.ViewProvider)) -> Text {
-  var session = ui.Session.new((80, 24))
-  session.send_keys(keys, uses_alt: false)
-  _ = session.render(view)
-  session.advance(1ms)
-  session.render(view).text().lines().map(line => line.words().list().join(" ")).join("\n")
 }
 
 // The marks of hidden squares in this text, with all of each kind together.

@@ -36,8 +36,7 @@ fn open(options: Options) -> Storage {
     return Storage.open(file.path(), Plan { room: Layout.bare(12, 7), work: Jobs {} })
   }
 
-  cafe = Plan { room: sample.cafe(), work: sample.dinner(), baseline: sample.cafe() }
-  Storage.open("sample-cafe.json", cafe)
+  Storage.open("sample-cafe.json", sample.plan())
 }
 
 // A save that fails is reported, and tried again.

@@ -16,7 +16,7 @@ test "a plan can be written by hand" {
 }
 
 test "a plan reads back the same, with any name that can be typed" (typed: Text, x: u8, y: u8) {
-  var plan = Plan { room: sample.cafe(), work: sample.dinner(), baseline: sample.cafe() }
+  var plan = sample.plan()
   name = jobs.parse_name(typed) catch _ { "Crêpe \"pan\"" }
   plan.room.tiles.set(Square { x: x % 12, y: y % 7 }, :station(Station { name }))
   plan.work.add_recipe(jobs.parse_recipe("New {name}: {name}*2"))

@@ -1,4 +1,5 @@
 // The cafe that a new plan starts from.
+import ./app { Plan }
 import ./grid { Square }
 import ./jobs { Jobs, Order }
 import ./layout { Layout, Station, Tile }
@@ -68,3 +69,6 @@ pub fn dinner() -> Jobs {
   ]
   Jobs { recipes, orders }
 }
+
+// What the program opens if no file is named.
+pub fn plan() -> Plan { Plan { room: cafe(), work: dinner(), baseline: cafe() } }

@@ -1,11 +1,10 @@
 // Scrolls rooms of drawn sizes on terminals of drawn sizes, and reads the view off the screen.
 import random
-import extra/term_ui as ui
-import ./app { App, Plan }
+import ./app { Plan }
 import ./grid { Direction, Square }
 import ./helpers { marks, one_each }
 import ./layout { Layout, Station }
-import ./view { View }
+import ./screen_helpers { OpenPlan }
 
 fn label(tag: Str, square: Square) -> Text {
   "{tag}{square.x.to_radix(36, 1)}{square.y.to_radix(36, 1)}"
@@ -64,24 +63,22 @@ test "maps keep together, mark what they hide and scroll by one square, whatever
 ) {
   var rng = random.new(seed)
   rooms = ["=", "~"].map(tag => (tag, labeled_room(edit rng, tag)))
-  var state = App.new(Plan { room: rooms[0].1, work: one_each(["Fridge*9"]), baseline: rooms[1].1 })
-  var view = View.new(state), session = ui.Session.new((80, 24))
+  var opened =
+    OpenPlan.new(Plan { room: rooms[0].1, work: one_each(["Fridge*9"]), baseline: rooms[1].1 })
   var earlier = List<Seen>()
   for _ in 0..30 {
-    before = copy state
+    before = copy opened.state
     side = if earlier.is_empty() { none } else { Direction.all.get(rng.below(7)) }
     if side is some(way) {
       scroll_keys = if earlier.size == 2 { "kljh" } else { "KLJH" }
-      session.send_keys("{Char(scroll_keys[Int(way)])}")
+      opened.session.send_keys("{Char(scroll_keys[Int(way)])}")
     } else if rng.below(3) == 0 {
-      session.resize((50 + rng.below(80), 20 + rng.below(15)))
+      opened.session.resize((50 + rng.below(80), 20 + rng.below(15)))
     } else {
-      session.send_keys(["1", "5", "5", "s", "u", "r", "."][rng.below(7)])
+      opened.session.send_keys(["1", "5", "5", "s", "u", "r", "."][rng.below(7)])
     }
 
-    screen = session
-      .render((edit provider) => with ui.View = edit provider { view.show(edit state) })
-      .text()
+    screen = opened.render()
     maps = rooms.filter_map(((tag, room)) => seen(screen, tag, room))
     expect marks(screen) == marks(maps.map(map => map.hidden_sides()).join(""))
     expect screen.contains(" scroll") == (marks(screen) != "")
@@ -89,7 +86,7 @@ test "maps keep together, mark what they hide and scroll by one square, whatever
     var corner = shared_corner(maps)
     if side is some(way) {
       corner = shared_corner(earlier).toward(way)
-      expect state == before
+      expect opened.state == before
     }
 
     for map in maps { expect map.first == map.stopped_at(corner) }

@@ -1,23 +1,12 @@
 import random
 import ./app { Plan }
 import ./grid { Square }
-import ./helpers { marks, one_each, screen_after }
+import ./helpers { marks, one_each }
 import ./jobs { Jobs }
 import ./layout { Layout, Station }
 import ./sample { sketch }
-
-fn galley() -> Plan {
-  Plan { room: sketch(["X#..F", "1...."]), work: one_each(["Fridge, Pass"]) }
-}
-
-data Typed { plan: Plan, screen: Text }
-
-fn after(keys: Str, plan: Plan = galley()) -> Typed {
-  var state = App.new(plan)
-  var view = View.new(state)
-  screen =
-    screen_after(keys, (edit provider) => with ui.View = edit provider { view.show(edit state) })
-  Typed { plan: state.plan, screen }
+import ./screen_helpers {
+  OpenPlan, Typed, after, compared, down, erase_line, galley, left, move_fridge, right, up,
 }
 
 test "a station is carried to a new square, and the walk starts again" {
@@ -59,12 +48,6 @@ test "the cursor stays inside a room that shrinks" {
 test "the layout says what would stop the rush" {
   expect after("2x").screen.contains("There's no station named Pass.")
 }
-
-const up = "\x1b[A"
-const down = "\x1b[B"
-const right = "\x1b[C"
-const left = "\x1b[D"
-const erase_line = "\x15"
 
 fn stack(typed: Typed) -> List<Text> {
   typed.plan.work.orders.map(order => "{order.dish}/{order.cook}")
@@ -140,8 +123,6 @@ test "an order's dish, cook and place in the stack can be changed" {
   expect stack(after("{setup}{left}[[")) == ["Pie/2", "Dish 1/1"]
   expect stack(after("{setup}{up}]]x")) == ["Dish 1/2"]
 }
-
-const move_fridge = "2llll\rhhh\r"
 
 test "an undo in the middle of carrying a station doesn't leave her holding a counter" {
   expect after("{move_fridge}\ruj\r").plan == galley()
@@ -309,15 +290,14 @@ fn PlainHistory.run(edit self, errand: Errand) {
 test "a baseline that Compare has shown changes only by b, s or undoing one of those" (seed: u32) {
   room = sketch(["1.F", "..#"])
   var rng = random.new(seed), plain = PlainHistory { now: Layouts { room } }
-  var state = App.new(Plan { room, work: Jobs { ..one_each(["Fridge"]), orders: [] } })
-  var view = View.new(state), session = ui.Session.new((80, 24))
+  var opened = OpenPlan.new(Plan { room, work: Jobs { ..one_each(["Fridge"]), orders: [] } })
   for _ in 0..20 {
     errand = Errand.all.get(rng.below(14)) else Errand.undo
     plain.run(errand)
-    session.send_keys(errand.keys)
-    _ = session.render((edit provider) => with ui.View = edit provider { view.show(edit state) })
-    expect state.plan.room == plain.now.room and state.plan.work.orders.size == plain.now.orders
-    expect state.plan.baseline == plain.now.baseline
+    _ = opened.press(errand.keys)
+    plan = opened.state.plan
+    expect plan.room == plain.now.room and plan.work.orders.size == plain.now.orders
+    expect plan.baseline == plain.now.baseline
   }
 }
 
@@ -352,19 +332,6 @@ test "both of the comparison's maps mark a station while it's full" {
   expect after("5r{".".repeat(turn)}", plan).screen.count(oven) == 2
 }
 
-// The sample, as the program opens it.
-fn cafe() -> Plan {
-  Plan { room: sample.cafe(), work: sample.dinner(), baseline: sample.cafe() }
-}
-
-// What Compare shows after these keys, once the replay has ended.
-fn compared(keys: Str, plan: Plan = cafe()) -> Text {
-  var state = App.new(after(keys, plan).plan)
-  var view = View.new(state)
-  state.advance_comparison(1000)
-  screen_after("5", (edit provider) => with ui.View = edit provider { view.show(edit state) })
-}
-
 const how_to_keep = "To keep it, press s, correct it in Layout, and press s here again."
 const how_to_discard = "To discard it, and make the current layout the baseline, press b."
 
@@ -372,7 +339,7 @@ test "after a station is renamed, Compare says how to keep the first layout" {
   carry_fridge = "2j{"l".repeat(11)}\rjj{"h".repeat(6)}\r"
   rename_grill = "2{"l".repeat(9)}s{erase_line}Griddle\r"
   rewrite_burger = "3{down}\r{erase_line}Burger: Fridge, Griddle*4, Prep, Pass\r"
-  renamed = after(rename_grill + rewrite_burger, after(carry_fridge, cafe()).plan).plan
+  renamed = after(rename_grill + rewrite_burger, after(carry_fridge, sample.plan()).plan).plan
 
   reason = "The baseline can't cook these orders. There's no station named Griddle."
   expect compared("", renamed).contains("{reason}\n{how_to_keep}\n{how_to_discard}\n")
@@ -402,7 +369,7 @@ const door_warning = "Not every Oven has a door."
 
 test "an oven that's cleared and added again has its door, and so has a second one" {
   again = "{to_oven}xsoven\r"
-  expect after(again, cafe()).screen.contains("Oven, door opens south")
+  expect after(again, sample.plan()).screen.contains("Oven, door opens south")
   expect compared(again).contains("The layouts are the same")
 
   screen = compared("{again}llsOven\r")
@@ -608,7 +575,7 @@ test "while a map is cut off, the keys that scroll it are named, on one line of 
 }
 
 test "the sample cafe fits, so it has no marks and scrolling changes nothing" {
-  plan = Plan { ..cafe(), baseline: none }
+  plan = Plan { ..sample.plan(), baseline: none }
   (setup, keys) = each(("1", "LJ"), ("5", "lj"), ("5r.", "lj"), ("2", ""))
   typed = after(setup, plan)
   expect marks(typed.screen) == "" and not typed.screen.contains("scroll")
@@ -618,14 +585,11 @@ test "the sample cafe fits, so it has no marks and scrolling changes nothing" {
 test "however she walks among dishes that cook alone, the screens show each turn" (seed: u32) {
   room = sketch(["v#G#v", ".1.2.", "G.3.C"])
   work = helpers.orders_of(["Bake Stew Bake Tea", "Stew Bake Brew", "Bake Stew"])
-  var rng = random.new(seed), state = App.new(Plan { room, work })
-  var view = View.new(state), session = ui.Session.new((80, 24))
+  var rng = random.new(seed), opened = OpenPlan.new(Plan { room, work })
   for _ in 0..60 {
-    session.send_keys(["h", "j", "k", "l", " ", ".", "\x7f"].get(rng.below(18)) else "a")
-    screen = session
-      .render((edit provider) => with ui.View = edit provider { view.show(edit state) })
-      .text()
-    :ready(walk) = state.walk else panic("it can cook the orders")
+    opened.session.send_keys(["h", "j", "k", "l", " ", ".", "\x7f"].get(rng.below(18)) else "a")
+    screen = opened.render()
+    :ready(walk) = opened.state.walk else panic("it can cook the orders")
     is_idle = walk.owner()?.is_idle() == true
     expect screen.contains("After turn {walk.state.turn} ")
     expect screen.contains("You're idle") == is_idle and not (is_idle and screen.contains("◆"))
@@ -633,17 +597,16 @@ test "however she walks among dishes that cook alone, the screens show each turn
 }
 
 test "no keys break a screen of any size, and undo gets the plan back" (seed: u32) {
-  var rng = random.new(seed), state = App.new(galley())
-  var view = View.new(state), session = ui.Session.new((80, 24))
+  var rng = random.new(seed), opened = OpenPlan.new(galley())
   keys = "12345hjklHJKLsdcxaubr.[]-+ \r\r\x1b\x7f".char_list().map(key => "{key}")
     + [up, down, left, right, "Tea: Pass\r"].map(key => "{key}")
   for _ in 0..100 {
-    session.send_keys(keys[rng.below(keys.size)])
-    session.advance(100ms)
-    session.resize((rng.below(90), rng.below(30)))
-    _ = session.render((edit provider) => with ui.View = edit provider { view.show(edit state) })
+    opened.session.send_keys(keys[rng.below(keys.size)])
+    opened.session.advance(100ms)
+    opened.session.resize((rng.below(90), rng.below(30)))
+    _ = opened.render()
   }
 
-  for _ in 0..100 { state.undo() }
-  expect state.plan.room == galley().room and state.plan.work == galley().work
+  for _ in 0..100 { opened.state.undo() }
+  expect opened.state.plan.room == galley().room and opened.state.plan.work == galley().work
 }

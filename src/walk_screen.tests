@@ -1,34 +1,32 @@
 import ./app { Plan }
-import ./helpers { bakery, one_each, one_rack, orders_of, rack_menu, screen_after, shared_rack }
+import ./helpers { bakery, one_each, one_rack, orders_of, rack_menu, shared_rack }
 import ./sample { sketch }
+import ./screen_helpers { OpenPlan, left }
 
-fn played(keys: Str, plan: Plan) -> Text {
-  var state = App.new(plan), scroll = Scroll.following
-  screen_after(keys, (edit provider) => with ui.View = edit provider {
-    _ = show(edit state, edit scroll)
-  })
+// Cook 1 has a fridge and a pass in her aisle, while cook 2 works at the oven.
+fn two_cooks(dishes: [Str] = ["Fridge, Pass*2", "Oven*9"]) -> Plan {
+  Plan { room: sketch(["X1.F", "#v..", "2..."]), work: one_each(dishes) }
 }
 
-fn after(keys: Str, dishes: [Str] = ["Fridge, Pass*2", "Oven*9"]) -> Text {
-  played(keys, Plan { room: sketch(["X1.F", "#v..", "2..."]), work: one_each(dishes) })
-}
+// What Walk shows after these keys.
+fn played(keys: Str, plan: Plan = two_cooks()) -> Text { OpenPlan.new(plan).press("1{keys}") }
 
 test "the screen shows the ticket, and where to stand" {
-  expect after("").contains("Fridge > Pass*2") and after("").contains("Pas(1) ◆ Fri")
+  expect played("").contains("Fridge > Pass*2") and played("").contains("Pas(1) ◆ Fri")
 }
 
 test "each key is a turn for everyone" {
-  screen = after(each("l", "\x1b[C", "a"))
+  screen = played(each("l", "\x1b[C", "a"))
   expect screen.contains("turn 1") and screen.contains("Press Space to work at Fridge.")
   expect screen.contains("(2)═══") and screen.contains("at Oven, 1 of 9 0 0 1")
 }
 
 test "Up and Down walk too" {
-  expect after("l\x1b[B\x1b[A").contains("heading for Fridge 3 0 0")
+  expect played("l\x1b[B\x1b[A").contains("heading for Fridge 3 0 0")
 }
 
 test "Space works at the station, and so does walking into it" {
-  expect after(each("l ", "ll")).contains("✓Fridge > Pass*2")
+  expect played(each("l ", "ll")).contains("✓Fridge > Pass*2")
 }
 
 fn two_grills() -> Plan {
@@ -74,12 +72,12 @@ test "she can't open an oven onto a colleague who's at work" {
 }
 
 test "a wall or the wrong station costs no turn, but working in the wrong place does" {
-  expect after("khj").contains("turn 0")
-  expect after(" ").contains("not at Fridge yet 0 1 0")
+  expect played("khj").contains("turn 0")
+  expect played(" ").contains("not at Fridge yet 0 1 0")
 }
 
 test "the end shows the totals and the worn floor" {
-  screen = after("l. h        ")
+  screen = played("l. h        ")
   expect screen.contains("Every dish is served") and screen.contains("All 2 1 12")
   expect screen.contains("Pas · 1 Fri")
 }
@@ -90,11 +88,11 @@ test "a kitchen that doesn't fit is shown around the owner" {
 }
 
 test "turns can be taken back" {
-  expect after("l.\x7f") == after("l") and after(each("l. r", "\x7f")) == after("")
+  expect played("l.\x7f") == played("l") and played(each("l. r", "\x7f")) == played("")
 }
 
 test "a plan that can't be cooked says why" {
-  expect after("l ", ["Wok"]).contains("There's no station named Wok.")
+  expect played("l ", two_cooks(["Wok"])).contains("There's no station named Wok.")
 }
 
 fn baking(orders: [Str] = ["Bake"], rows: [Str] = bakery) -> Plan {
@@ -167,8 +165,6 @@ test "a wait for one order isn't blamed on the station of the next" {
   expect played("aaaa", plan).contains("1 Stew heading for Grill 0 3 1")
 }
 
-const left = "\x1b[D"
-
 test "idle turns are counted, and she may spend them walking to the door's other side" {
   automatic = played("a".repeat(10), baking())
   expect automatic.contains("Steps Waits Work Idle") and automatic.contains("All 0 0 4 6 │")
@@ -236,12 +232,9 @@ test "in a jam, only the dish that stays in is blamed on a full station" {
 
 test "a dish that only needs turning is never said to wait for a full grill" {
   work = orders_of(["Stew Burger"], ["Stew: Grill*1+100", "Burger: Grill*1+5, Grill*1+5"])
-  var state = App.new(Plan { room: sketch(["#G#G#", "..1.."]), work }), scroll = Scroll.following
+  var opened = OpenPlan.new(Plan { room: sketch(["#G#G#", "..1.."]), work })
   for turn in 1..=105 {
-    screen = screen_after("a", (edit provider) => with ui.View = edit provider {
-      _ = show(edit state, edit scroll)
-    })
-
+    screen = opened.press("a")
     expect not screen.contains("ready, but Grill is full")
     expect screen.contains("Every dish is served") == (turn == 105)
   }
