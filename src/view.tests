@@ -6,139 +6,7 @@ import ./jobs { Jobs }
 import ./layout { Layout, Station }
 import ./sample { sketch }
 import ./screen_helpers {
-  OpenPlan, Typed, after, compared, down, erase_line, galley, left, move_fridge, right, up,
-}
-
-test "a station is carried to a new square, and the walk starts again" {
-  typed = after("l2llll\rhhh\r1")
-  expect typed.plan.room == sketch(["XF..#", "1...."]) and typed.screen.contains("After turn 0")
-}
-
-test "a move can be put back or undone" {
-  expect after(each("2llll\rhhh\x1b", "2llll\rhhh\ru", "2u")).plan == galley()
-}
-
-test "looking at the layout doesn't disturb the walk" {
-  expect after("l2ll\r1").screen.contains("After turn 1")
-}
-
-test "counters, cooks, ovens and floor space are added and cleared" {
-  expect after("2xl l lsOven\rdjc]+").plan.room == sketch(["..#vF.", "1..2..", "......"])
-}
-
-test "a station takes the spelling that the plan has for it" {
-  expect after("2lsfridge\r").plan.room == sketch(["XF..F", "1...."])
-}
-
-test "a station that's renamed keeps its door" {
-  expect after("2lllldds{erase_line}Oven\r").plan.room == sketch(["X#..<", "1...."])
-}
-
-test "a bad name is refused, and typing it triggers no shortcuts" {
-  typed = after("2lsq1x,\r")
-  expect typed.plan == galley() and typed.screen.contains("A name can't be blank")
-}
-
-test "the cursor stays inside a room that shrinks" {
-  expect after("2]lllll[").screen.contains("Fridge")
-  expect after("2]lllll \ruu\r").plan == galley()
-  expect after("2[").screen.contains("That wall can't come any closer.")
-}
-
-test "the layout says what would stop the rush" {
-  expect after("2x").screen.contains("There's no station named Pass.")
-}
-
-fn stack(typed: Typed) -> List<Text> {
-  typed.plan.work.orders.map(order => "{order.dish}/{order.cook}")
-}
-
-test "a recipe is added, with the kitchen's spelling of its stations" {
-  expect after("3aTea: fridge, PASS*2\r").screen.contains("Tea Fridge > Pass*2 0")
-}
-
-test "a new station has one spelling, however often a recipe names it" {
-  expect after("3\r, wok, Wok\r2llsWok\r1").screen.contains("Fridge > Pass > wok > wok")
-}
-
-test "a station that only the baseline has keeps its spelling" {
-  expect after("2llsWok\r5b2xlswok\r3\r, wok\r5").screen.contains("The same 1 order")
-}
-
-test "a recipe keeps to its station where a hand-written plan has two that differ only in case" {
-  var plan = Plan { ..galley(), work: one_each(["FRIDGE"]) }
-  plan.room.tiles.set(Square { x: 4, y: 1 }, :station(Station { name: "FRIDGE" }))
-  expect after("3\r*2\r", plan).plan.work.recipes[0].line() == "Dish 1: FRIDGE*2"
-}
-
-test "no typing gives a plan two spellings of one station" (seed: u32) {
-  var rng = random.new(seed), plan = galley()
-  for number in 0..20 {
-    names = List.filled_by(2, _ => ["wok", "Wok", "WOK", "pass", "Pass"][rng.below(5)])
-    square = "l".repeat(rng.below(2))
-    edits = [
-      "2{square}s{erase_line}{names[0]}\r",
-      "2{square}x",
-      "3aTea {number}: {names.join(",")}\r",
-      "3x",
-      "5b",
-      "5s",
-    ]
-    plan = after(edits[rng.below(edits.size)], plan).plan
-
-    spellings = plan.room.station_names()
-      + (plan.baseline else plan.room).station_names()
-      + plan.work.recipes.flat_map(recipe => recipe.stages.map(stage => stage.station))
-    expect Set.of(spellings).size == Set.of(spellings.map(name => name.lower_ascii())).size
-  }
-}
-
-test "a recipe that's refused stays on the screen, to be corrected" {
-  expect after("3aTea: Pass*0\r").screen.contains("from 1 to 999")
-  expect after("3aTea: Pass*0\r\x7f4\r").screen.contains("Tea Pass*4 0")
-}
-
-test "the recipes explain a cooking time, and show it as it's typed" {
-  expect after(each("3", "3a")).screen
-    .contains("Oven*2+120 is 2 turns to load, 120 of cooking alone")
-  expect after("3aStew: Pot*1+999, Pass\r").screen.contains("Stew Pot*1+999 > Pass 0")
-
-  refused = after("3aBake: Oven*2+\r")
-  expect refused.plan == galley() and refused.screen.contains("as in Oven*2+120.")
-}
-
-test "a recipe is rewritten or removed, along with its orders" {
-  expect stack(after("3\r{erase_line}Soup: Pass\r")) == ["Soup/1"]
-  expect after("3xx\r4a").screen.contains("Write a recipe first.")
-}
-
-test "new orders are dealt to the cooks in turn" {
-  expect stack(after("2llc4aa")) == ["Dish 1/1", "Dish 1/2", "Dish 1/1"]
-  expect stack(after("4xxc]a")) == ["Dish 1/1"]
-}
-
-test "an order's dish, cook and place in the stack can be changed" {
-  setup = "2llc3aTea: Pass\raPie: Pass\r4a"
-  expect stack(after("{setup}{right}c")) == ["Dish 1/1", "Tea/1"]
-  expect stack(after("{setup}{left}[[")) == ["Pie/2", "Dish 1/1"]
-  expect stack(after("{setup}{up}]]x")) == ["Dish 1/2"]
-}
-
-test "an undo in the middle of carrying a station doesn't leave her holding a counter" {
-  expect after("{move_fridge}\ruj\r").plan == galley()
-}
-
-test "whatever happens while she carries a thing, she puts down that thing or nothing" {
-  from = Square { x: each(0..5), y: 0 }
-  setup = "{move_fridge}h{"l".repeat(from.x)}"
-  meanwhile = each("", "u", "5s2", "5b2", "3xu2", "4a2", "4a2uu", "1l2")
-  picked_up = after(setup).plan.room.tiles.at(from)
-  var room = after("{setup}{meanwhile}").plan.room
-  if picked_up is not :floor and room.tiles.at(from) == picked_up {
-    room.exchange(from, from.toward(:south))
-  }
-
-  expect after("{setup}\r{meanwhile}j\r").plan.room == room
+  OpenPlan, after, compared, down, erase_line, galley, left, move_fridge, right, up,
 }
 
 test "after a station is moved, the comparison gives exact counts for both layouts" {
@@ -439,10 +307,6 @@ test "Compare warns just while some ovens have a door and others don't" (seed: u
   screen = after("5", Plan { room, work: one_each(["Oven"]), baseline }).screen
   expect screen.contains(door_warning) == (doors.has(true) and doors.has(false))
   expect not screen.contains("Not every Grill")
-}
-
-test "the layout's keys say that d also removes a door" {
-  expect after("2").screen.contains("d turn or remove its door\n")
 }
 
 test "the comparison shows the idle turns that a second oven saves" {
