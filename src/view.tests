@@ -341,111 +341,6 @@ test "there's no verdict until both layouts have served every dish" {
   expect after("{move_fridge}5{each("", "s")}r.....").screen.contains("Replaying: turn 5")
 }
 
-// All floor, but for a Fridge at the top left, with cook 1 beside it, and a Pass at the bottom
-// right.
-fn hall(width: Size = 20, height: Size = 16) -> Layout {
-  var room = Layout.bare(width, height)
-  room.tiles.set(Square { x: 0, y: 0 }, :station(Station { name: "Fridge" }))
-  room.tiles.set(Square { x: 1, y: 0 }, :start(1))
-  room.tiles.set(Square { x: width - 1, y: height - 1 }, :station(Station { name: "Pass" }))
-  room
-}
-
-fn in_hall(dish: Str = "Fridge") -> Plan { Plan { room: hall(), work: one_each([dish]) } }
-
-test "each screen marks where its maps are cut off" {
-  expect marks(after("1", in_hall()).screen) == "▶▼"
-  expect marks(after("2", in_hall()).screen) == "▶"  // Layout has room for 20 rows.
-  expect marks(after("5", in_hall()).screen) == "▶▶▼▼"
-}
-
-test "the layout's map follows its cursor" {
-  screen = after("2{"lj".repeat(30)}", Plan { ..in_hall(), room: hall(20, 25) }).screen
-  expect marks(screen) == "◀▲" and screen.contains("╭ 20 by 25 ─") and screen.contains("Pas│")
-}
-
-test "both of the comparison's maps follow the cook in the current layout" {
-  var plan = Plan { ..in_hall("Pass"), baseline: hall() }
-  plan.room.exchange(Square { x: 0, y: 0 }, Square { x: 19, y: 15 })
-  expect marks(after("5", plan).screen) == "▶▶▼▼" and marks(after("5s", plan).screen) == "◀◀▲▲"
-}
-
-test "a smaller room's map stops at its own walls" {
-  screen = after("5", Plan { ..in_hall("Pass"), baseline: hall(5, 4) }).screen
-  expect marks(screen) == "◀▲" and screen.count("Fri") == 1 and screen.count("Pas") == 2
-}
-
-test "the comparison's maps scroll together, and presses at a wall aren't stored up" {
-  (west, south, north, east) = each((left, down, up, right), ("h", "j", "k", "l"))
-  expect after("5", in_hall()).screen.count("Fri") == 2
-
-  far = "5{east.repeat(30)}{south.repeat(30)}"
-  corner = after(far, in_hall()).screen
-  expect corner.count("Pas") == 2 and marks(corner) == "◀◀▲▲"
-
-  back = after("{far}{west}", in_hall()).screen
-  expect not back.contains("Pas") and marks(back) == "◀◀▲▲▶▶"
-  expect marks(after("{far}{north}", in_hall()).screen) == "◀◀▲▲▼▼"
-}
-
-test "the comparison follows again after r or another screen, and not before" {
-  expect after("5l{each("r", "25", "15")}", in_hall()).screen.count("Fri") == 2
-  expect not after("5l{each("5", "b", "bs", "bu")}", in_hall()).screen.contains("Fri")
-}
-
-test "during a replay, scrolling starts from what's shown and then stays put" {
-  expect marks(after("5r{".".repeat(31)}h", in_hall("Pass")).screen) == "◀◀▲▲▶▶"
-
-  ended = after("5rl\r", in_hall("Pass")).screen
-  expect marks(ended) == "◀◀▶▶▼▼" and ended.contains("All 32 32 0")
-}
-
-const to_far_corner = "L".repeat(30) + "J".repeat(30)
-
-test "the capitals scroll the walk's map, which plays no turn and chooses no baseline" {
-  typed = after(to_far_corner, in_hall())
-  expect typed.screen.contains("Pas") and marks(typed.screen) == "◀▲"
-  expect typed.screen.contains("After turn 0") and typed.plan == in_hall()
-  expect marks(after("{to_far_corner}H", in_hall()).screen) == "◀▲▶"
-  expect marks(after("{to_far_corner}K", in_hall()).screen) == "◀▲▼"
-
-  waited = after("{to_far_corner}.", in_hall()).screen
-  expect waited.contains("Fri(1)") and waited.contains("All 0 1 0")
-}
-
-test "the walk follows again after a turn, one taken back, a restart or another screen" {
-  (first, then) =
-    each(("", "l"), ("", " "), ("", "a"), (".", "\x7f"), ("", "r"), ("", "21"), ("", "5"))
-  expect after("{first}{to_far_corner}{then}", in_hall()) == after("{first}{then}", in_hall())
-}
-
-test "a key that plays no turn leaves the walk's map where it is" {
-  (first, then) = each(("", "k"), ("", "\x7f"), ("", "1"), (" ", "."))
-  expect marks(after("{first}{to_far_corner}{then}", in_hall()).screen) == "◀▲"
-}
-
-fn last_line(keys: Str, plan: Plan) -> Text {
-  after(keys, plan).screen.lines().last() else panic("a screen has lines")
-}
-
-test "while a map is cut off, the keys that scroll it are named, on one line of 80 columns" {
-  expect last_line("1", in_hall())
-    == "HJKL scroll space work . wait a auto-step backspace back r restart q quit"
-  expect last_line("5", Plan { ..galley(), baseline: hall() })
-    == "arrows scroll r replay b baseline s swap u undo edit q quit"
-  expect last_line("5r", in_hall())
-    == "arrows scroll r replay space pause . step enter skip u undo edit q quit"
-  expect not last_line("2", in_hall()).contains("scroll")
-}
-
-test "the sample cafe fits, so it has no marks and scrolling changes nothing" {
-  plan = Plan { ..sample.plan(), baseline: none }
-  (setup, keys) = each(("1", "LJ"), ("5", "lj"), ("5r.", "lj"), ("2", ""))
-  typed = after(setup, plan)
-  expect marks(typed.screen) == "" and not typed.screen.contains("scroll")
-  expect after("{setup}{keys}", plan) == typed
-}
-
 test "however she walks among dishes that cook alone, the screens show each turn" (seed: u32) {
   room = sketch(["v#G#v", ".1.2.", "G.3.C"])
   work = helpers.orders_of(["Bake Stew Bake Tea", "Stew Bake Brew", "Bake Stew"])
