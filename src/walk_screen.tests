@@ -1,3 +1,4 @@
+import random
 import ./app { Plan }
 import ./helpers { bakery, one_each, one_rack, orders_of, rack_menu, shared_rack }
 import ./sample { sketch }
@@ -237,5 +238,19 @@ test "a dish that only needs turning is never said to wait for a full grill" {
     screen = opened.press("a")
     expect not screen.contains("ready, but Grill is full")
     expect screen.contains("Every dish is served") == (turn == 105)
+  }
+}
+
+test "however she walks among dishes that cook alone, the screens show each turn" (seed: u32) {
+  room = sketch(["v#G#v", ".1.2.", "G.3.C"])
+  work = orders_of(["Bake Stew Bake Tea", "Stew Bake Brew", "Bake Stew"])
+  var rng = random.new(seed), opened = OpenPlan.new(Plan { room, work })
+  for _ in 0..60 {
+    opened.session.send_keys(["h", "j", "k", "l", " ", ".", "\x7f"].get(rng.below(18)) else "a")
+    screen = opened.render()
+    :ready(walk) = opened.state.walk else panic("it can cook the orders")
+    is_idle = walk.owner()?.is_idle() == true
+    expect screen.contains("After turn {walk.state.turn} ")
+    expect screen.contains("You're idle") == is_idle and not (is_idle and screen.contains("◆"))
   }
 }
