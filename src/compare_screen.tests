@@ -1,7 +1,8 @@
 import ./app { Plan }
+import ./grid { Square }
 import ./helpers { marks, one_each }
 import ./sample { sketch }
-import ./screen_helpers { after, compared, down, erase_line, galley, move_fridge }
+import ./screen_helpers { OpenPlan, after, compared, down, erase_line, galley, move_fridge }
 
 const how_to_keep = "To keep it, press s, correct it in Layout, and press s here again."
 const how_to_discard = "To discard it, and make the current layout the baseline, press b."
@@ -132,4 +133,35 @@ test "the owner's row has her idle turns" {
 
 test "there's no verdict until both layouts have served every dish" {
   expect after("{move_fridge}5{each("", "s")}r.....").screen.contains("Replaying: turn 5")
+}
+
+test "the sample's mirror image seems to save steps, since ties go by the compass" {
+  var plan = sample.plan()
+  tiles = sample.cafe().tiles
+  for square in tiles.squares() {
+    plan.room.tiles.set(Square { ..square, x: tiles.width - 1 - square.x }, tiles.at(square))
+  }
+
+  expect compared("", plan)
+    .contains("Now: 26 fewer steps and 7 more waits. Done on turn 166, against 172 before.")
+}
+
+test "a paused replay waits, steps, starts again at a swap and skips, with its warning throughout" {
+  var opened = OpenPlan.new(sample.plan())
+  _ = opened.press("2lllllld5r ")
+  paused = opened.wait(1s)
+  expect paused.contains("Replaying: turn 0\n") and paused.contains("space play")
+
+  stepped = opened.press("..")
+  expect stepped.contains("Replaying: turn 2\n") and not stepped.contains("swap")
+
+  swapped = opened.press("s")
+  expect swapped.contains("Replaying: turn 0\n")
+
+  var screens: List<Text> = [paused, stepped, swapped, opened.press("\r")]
+  for _ in 0..4 { screens.push(opened.wait(1ms)) }
+  expect screens.all(screen => screen.contains("Not every Oven has a door."))
+  expect screens[screens.size - 1].contains(
+    "Now: 20 more steps and 1 fewer wait. Done on turn 172, against 176 before."
+  )
 }

@@ -38,6 +38,13 @@ test "an oven that's cleared and added again has its door, and so has a second o
   expect not screen.contains("Not every")
 }
 
+test "the only oven forgets its door when it's cleared, unless the baseline has it too" {
+  plan = Plan { room: sketch(["#v#", "1.."]), work: helpers.orders_of(["Pie"], ["Pie: Oven"]) }
+  again = "2lxsOven\r"
+  expect after(again, plan).plan.room.stations() == [Station { name: "Oven", door: none }]
+  expect after("5{again}", plan).screen.contains("Oven, door opens south")
+}
+
 test "a saving that comes of removing a door has a warning" {
   screen = compared("{to_oven}d")
   expect screen.contains(

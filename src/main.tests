@@ -48,6 +48,19 @@ test "walking the sample writes no file" {
   expect main() == 0 and not io.exists("sample-cafe.json")
 }
 
+test "typing that's canceled with Escape changes nothing, and writes no file" {
+  run_as_written()
+  Stdin.after(1s, "2sWok")
+  Stdin.after(2s, "\x1b")
+  Stdin.after(3s, "3aTea: Coffee")
+  Stdin.after(4s, "\x1b")
+  Stdin.after(5s, "\r{"\x7f".repeat(", Pass".size)}")
+  Stdin.after(6s, "\x1b")
+  Stdin.after(7s, "q")
+  expect main() == 0 and io.list_names(".").is_empty()
+  for draft in ["Wok", "Tea: Coffee", "Pizza: Fridge"] { expect Stdout.out.contains(draft) }
+}
+
 test "the baseline that a look at Compare sets is saved, with no other key" {
   run_as_written()
   io.save("sample-cafe.json", plan_file.encode(Plan { room: sample.cafe(), work: sample.dinner() }))

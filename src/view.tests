@@ -1,5 +1,26 @@
 import random
-import ./screen_helpers { OpenPlan, down, galley, left, right, up }
+import ./app { Plan }
+import ./helpers { orders_of }
+import ./sample { sketch }
+import ./screen_helpers { OpenPlan, down, galley, left, page_down, page_up, right, up }
+
+// The numbers that begin the rows of the crew's table.
+fn listed_cooks(screen: Str) -> List<Int> {
+  rows = screen.cut_text("│Cook ").1 else panic("the screen has no table")
+  rows.lines().filter_map(row => row.trim_prefix("│").cut(' ').0.to_int())
+}
+
+test "Page Down and Page Up reach a crew of six, in Walk and in Compare" {
+  work = orders_of(["Toast"; 6], ["Toast: Grill*2"])
+  var opened = OpenPlan.new(Plan { room: sketch(["GGGGGG", "123456"]), work })
+  for (keys, cooks) in [("  ", [1, 2, 3, 4]), (page_down, [3, 4, 5, 6]), (page_up, [1, 2, 3, 4])] {
+    screen = opened.press(keys)
+    expect listed_cooks(screen) == cooks and screen.contains("│All 0 0 12 0 │")
+  }
+
+  expect listed_cooks(opened.press("5")) == [1, 2, 3, 4]
+  expect listed_cooks(opened.press(page_down)) == [3, 4, 5, 6]
+}
 
 test "no keys break a screen of any size, and undo gets the plan back" (seed: u32) {
   var rng = random.new(seed), opened = OpenPlan.new(galley())

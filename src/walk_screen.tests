@@ -1,6 +1,7 @@
 import random
 import ./app { Plan }
 import ./helpers { bakery, one_each, one_rack, orders_of, rack_menu, shared_rack }
+import ./plan_file
 import ./sample { sketch }
 import ./screen_helpers { OpenPlan, left }
 
@@ -11,6 +12,16 @@ fn two_cooks(dishes: [Str] = ["Fridge, Pass*2", "Oven*9"]) -> Plan {
 
 // What Walk shows after these keys.
 fn played(keys: Str, plan: Plan = two_cooks()) -> Text { OpenPlan.new(plan).press("1{keys}") }
+
+// Whether this sentence is beside the map, wherever its lines break.
+fn says(screen: Str, sentence: Str) -> Bool {
+  beside_map = screen.lines().flat_map(line => {
+    parts = line.replace("╮", "│").replace("╯", "│").split_text("│").map(part => "{part}")
+    parts[parts.size - 1].words().map(word => "{word}")
+  })
+
+  beside_map.join(" ").contains(sentence)
+}
 
 test "the screen shows the ticket, and where to stand" {
   expect played("").contains("Fridge > Pass*2") and played("").contains("Pas(1) ◆ Fri")
@@ -94,6 +105,37 @@ test "turns can be taken back" {
 
 test "a plan that can't be cooked says why" {
   expect played("l ", two_cooks(["Wok"])).contains("There's no station named Wok.")
+}
+
+test "Walk names the cook, the door or the orders that keep a rush from starting" {
+  (row, orders, reason): (Str, [Str], Str) = each(
+    ("1G#2", ["Toast", "Toast"], "Cook 2 can't get to Grill."),
+    ("1G", ["Toast", "Toast"], "Cook 2 has orders, but no place to start."),
+    ("1Gv", ["Toast"], "The door of Oven has no floor to open onto."),
+    ("1G", [], "There are no orders yet."),
+  )
+
+  plan = Plan { room: sketch([row]), work: orders_of(orders, ["Toast: Grill"]) }
+  expect played("", plan).contains("The rush can't start. {reason}\n")
+}
+
+test "a rush can't start if a hand-written recipe has its station in the wrong case" {
+  plan = Plan { room: sketch(["1G"]), work: orders_of(["Toast"], ["Toast: Grill"]) }
+  file = plan_file.encode(plan).replace("Toast: Grill", "Toast: grill")
+  expect played("", plan_file.decode(file))
+    .contains("The rush can't start. There's no station named grill.\n")
+}
+
+test "the advice takes her from a queue at the grill to the end of the rush" {
+  work = orders_of(["Toast", "Stew"], ["Toast: Grill*3", "Stew: Grill*2, Grill*9"])
+  var opened = OpenPlan.new(Plan { room: sketch(["1G2"]), work })
+  expect says(opened.press("."), "Grill is in use. Press . to wait.")
+  expect says(opened.press("."), "Press Space to work at Grill.")
+  expect says(opened.press(" "), "Keep at it with Space: 2 to go.")
+  expect says(opened.press("  "), "You have no tickets left. Hold Space to watch the others.")
+
+  ended = opened.press(" ".repeat(9))
+  expect says(ended, "Every dish is served, in 14 turns.") and ended.contains("│All 0 5 14 0 │")
 }
 
 fn baking(orders: [Str] = ["Bake"], rows: [Str] = bakery) -> Plan {

@@ -14,12 +14,17 @@ fn wait_for(terminal: net.Conn, edit screen: tui.Pane, text: Str) {
   }
 }
 
-type Ending = quit | close_terminal
+type Ending = quit(exit_code: Int) | close_terminal
 
-// Opens plan.json, types each group of keys, waits for the text that goes with it, and ends. It
-// runs in another folder, since the program's limits have to allow a plan anywhere. `theirs` is
-// saved over the file once it's open.
-fn play(steps: [(Str, Str)], ending: Ending = :quit, theirs: Str? = none) {
+// Opens plan.json or the sample, and calls `meanwhile`. Then it types each group of keys, waits for
+// the text that goes with it, and ends. It runs in another folder, since the program's limits have
+// to allow a plan anywhere.
+fn play_after<E>(
+  steps: [(Str, Str)],
+  ending: Ending,
+  is_sample: Bool = false,
+  meanwhile: fn() fails E,
+) {
   io.make_folders("elsewhere")
   program = settings.program("PROGRAM") else panic("PROGRAM isn't set")
   options = exec.Start {
@@ -31,18 +36,24 @@ fn play(steps: [(Str, Str)], ending: Ending = :quit, theirs: Str? = none) {
     input_permit: exec.any_input(),
   }
 
-  :started(child) = exec.start("{program} ../plan.json", options) else panic("it didn't start")
+  started = if is_sample {
+    exec.start("{program}", options)
+  } else {
+    exec.start("{program} ../plan.json", options)
+  }
+
+  :started(child) = take started else panic("it didn't start")
   terminal = Exec.stream(child, :input) else panic("it has no terminal")
   var screen = tui.Pane.new(80, 24, 0)
   wait_for(terminal, edit screen, "Walk the Dinner Rush")
-  if theirs is some(text) { io.save("plan.json", text) }
+  meanwhile()
 
   for (keys, text) in steps {
     terminal.add(keys.bytes)
     wait_for(terminal, edit screen, text)
   }
 
-  if ending is :close_terminal {
+  :quit(exit_code) = ending else {
     Net.close(terminal)
     _ = exec.wait_for_end(child)
     return
@@ -52,7 +63,12 @@ fn play(steps: [(Str, Str)], ending: Ending = :quit, theirs: Str? = none) {
 
   // Read to the end, since it can't end while the terminal's buffer is full.
   while tasks.limit_waits(10s, () => terminal.next()) is not none {}
-  if not exec.wait_for_end(child) is :exited(0) { panic("it didn't end cleanly") }
+  :exited(code) = exec.wait_for_end(child) else panic("it didn't end cleanly")
+  if code != exit_code { panic("it exited with {code}, and not {exit_code}") }
+}
+
+fn play(steps: [(Str, Str)], is_sample: Bool = false) {
+  play_after(steps, :quit(0), is_sample, () => {})
 }
 
 // A hotel's kitchen of 40 by 30 squares, with rows of counters, 12 cooks and 500 orders. `cooking`
@@ -89,9 +105,19 @@ fn main() {
   play([("5", "Now: 2 fewer steps")])
 
   // A recipe that can't be saved outlives the terminal.
-  play([("3aSoup: Prep\r", "Not saved")], ending: :close_terminal, theirs: "Tea")
+  play_after([("3aSoup: Prep\r", "Not saved")], :close_terminal, () => io.save("plan.json", "Tea"))
   if io.read_text("plan.json") != "Tea" { panic("their file was overwritten") }
   if not io.read_text("plan.json.unsaved-1").contains("Soup") { panic("the recipe was lost") }
+
+  // Of two runs on the sample, the one that edits it second has to keep its recipe in a new file.
+  play_after([("3aSoup: Prep\r", "Soup")], :quit(1), is_sample: true, () => {
+    play([("3aTea: Coffee\r", "Tea")], is_sample: true)
+  })
+
+  saved = io.read_text("elsewhere/sample-cafe.json")
+  kept = io.read_text("elsewhere/sample-cafe.json.unsaved-1")
+  if not saved.contains("Tea") or saved.contains("Soup") { panic("the sample has {saved}") }
+  if not kept.contains("Soup") or kept.contains("Tea") { panic("the unsaved plan has {kept}") }
 
   io.save("plan.json", hotel())
   play([
