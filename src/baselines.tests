@@ -44,6 +44,17 @@ test "looking at Compare leaves nothing to undo" {
   expect after("2lx5u").plan == Plan { ..galley(), baseline: sketch(["X...F", "1...."]) }
 }
 
+test "a walk after a carry doesn't stop an undo from taking back the carry's baseline" {
+  expect after("{move_fridge}1.2u").plan == galley()
+}
+
+test "undoing b can take back a shown baseline, but that layout stays if a carry sets it again" {
+  without_baseline = "4x5b4a52uuu"  // With no orders, only b can set a baseline.
+  expect after(without_baseline).plan == galley()
+  expect after("{without_baseline}{move_fridge}u").plan
+    == Plan { ..galley(), baseline: galley().room }
+}
+
 type Action = draw | rearrange | walk | undo
 
 test "the first layout that's walked or rearranged stays the baseline, unless that move is undone" (

@@ -185,6 +185,15 @@ test "neither a ◆ nor the advice sends her to a station that's full with anoth
   expect screen.contains("1 Bake: ready\n") and screen.contains("2 Bake: ready in 3")
 }
 
+test "at a full station she's sent to another, although the table blames a door or a cook" {
+  under_door = played(" . ", baking(["Stew Stew", "Bake"], ["#v###", "21...", "#G##G"]))
+  expect under_door.contains("Stew waiting for an oven door")
+    and says(under_door, "This Grill is full.")
+
+  behind_cook = played("  .... ", baking(["Bake Bake", "Brew"], ["#v##v", "1..2.", "#C###"]))
+  expect behind_cook.contains("Bake waiting for cook 2") and says(behind_cook, "This Oven is full.")
+}
+
 test "walking into a station that's full with her other order costs a wait" {
   plan = baking(["Stew Stew"], ["G1G"])
   expect played("hh", plan).contains("2 Stew waiting for Grill 0 1 1 0")
