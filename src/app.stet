@@ -1,6 +1,7 @@
 // The owner's plan, and what she's doing with it. This module knows nothing about the screen.
 import text_search
 import unicode
+import ./baselines { Baselines }
 import ./comparisons { Comparison }
 import ./cooks { Tally }
 import ./grid { Square }
@@ -61,8 +62,7 @@ type Edit { before: Frozen<Plan>, chooses_baseline: Bool }
 pub type App {
   pub readonly plan: Plan,
   edits: List<Edit> = [],
-  // The layouts that Compare has shown as "before" in this run.
-  shown_baselines: List<Frozen<Layout>> = [],
+  baselines: Baselines = Baselines.new(),
   pub readonly walk: Prepared<Walk>,
   pub readonly comparison: Prepared<Comparison>,
   hand_walks: List<Frozen<HandWalk>> = [],
@@ -135,7 +135,9 @@ pub fn App.change<E>(edit self, apply: fn(edit Plan) fails E) {
 
 pub fn App.undo(edit self) {
   claim if (old @edits).last() is some(last) {
-    is_kept = (old self).is_baseline_shown() and not last.chooses_baseline
+    is_kept = old @plan.baseline is some(baseline)
+      and (old @baselines).is_pinned(baseline)
+      and not last.chooses_baseline
     @plan.room == last.before.room
       and @plan.work == last.before.work
       and @plan.baseline == (if is_kept { old @plan.baseline } else { last.before.baseline })
@@ -143,32 +145,23 @@ pub fn App.undo(edit self) {
   }
 
   last = @edits.pop() else return
-  var plan: Plan = last.before
-  if @is_baseline_shown() and not last.chooses_baseline { plan.baseline = @plan.baseline }
-  @switch_to(plan)
+  @switch_to(@baselines.after_undo(@plan, last.before, last.chooses_baseline))
 }
 
-// A layout that's walked or rearranged becomes the baseline if there's none, and it can cook the
-// orders.
-fn App.needs_baseline(self) -> Bool { @plan.baseline is none and @walk is :ready(_) }
-
-fn App.is_baseline_shown(self) -> Bool {
-  @plan.baseline is some(baseline) and @shown_baselines.any(shown => shown.tiles == baseline.tiles)
-}
+// Whether both layouts can cook the orders.
+fn App.can_cook(self) -> Bool { @comparison is :ready(_) }
 
 // Compare calls this whenever it's on the screen. Looking isn't an edit, so it can't be undone.
-pub fn App.keep_shown_baseline(edit self) {
+pub fn App.look_at_comparison(edit self) {
   claim if @comparison is :ready(comparison) {
-    @plan.baseline == comparison.before.room and @is_baseline_shown()
+    @plan.baseline == comparison.before.room
+      and @plan.baseline is some(baseline)
+      and @baselines.is_pinned(baseline)
   }
 
   claim identical(@comparison, old @comparison) and identical(@edits, old @edits)
 
-  if @comparison is not :ready(_) or @is_baseline_shown() { return }
-
-  baseline = copy @plan.baseline else @plan.room
-  @plan.baseline = baseline
-  @shown_baselines.push(Frozen.of(baseline))
+  @baselines.settle(edit @plan, :look, @can_cook())
 }
 
 pub fn App.replace_baseline(edit self) {
@@ -184,27 +177,29 @@ pub fn App.rearrange(edit self, from: Square, to: Square) {
   if from == to { return }
 
   var plan = copy @plan
-  if @needs_baseline() { plan.baseline = plan.room }
+  @baselines.settle(edit plan, :carry, @can_cook())
   plan.room.exchange(from, to)
   @set_plan(plan)
 }
 
 pub fn App.play(edit self, move: Move) {
-  if @needs_baseline() {
-    // A walk isn't an edit, so no undo takes this back.
-    baseline = copy @plan.room
-    @plan.baseline = baseline
-    for edit each in @edits { each.before.edit_value(plan => plan.baseline = baseline) }
-  }
+  @baselines.settle(edit @plan, :walk, @can_cook())
+  if @play_turn(move) is some(tally) { @record_hand_walk(tally) }
+}
 
+// Returns the owner's counts if this is the turn in which she serves her last order.
+fn App.play_turn(edit self, move: Move) -> Tally? {
   if edit @walk is :ready(walk) {
     had_tickets = walk.owner() is not none
     walk.play(move)
-    if had_tickets and walk.owner() is none {
-      tally = walk.state.cooks[0].tally
-      @hand_walks.push(Frozen.of(HandWalk { room: @plan.room, work: @plan.work, tally }))
-    }
+    if had_tickets and walk.owner() is none { return walk.state.cooks[0].tally }
   }
+
+  none
+}
+
+fn App.record_hand_walk(edit self, tally: Tally) {
+  @hand_walks.push(Frozen.of(HandWalk { room: @plan.room, work: @plan.work, tally }))
 }
 
 // The owner's latest counts for the current jobs in this layout.

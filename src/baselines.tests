@@ -1,9 +1,8 @@
 import random
-import ./app { App, Plan }
+import ./app { App }
 import ./grid { Square }
 import ./helpers { one_each }
 import ./jobs { Jobs }
-import ./layout { Layout }
 import ./sample { sketch }
 import ./screen_helpers { OpenPlan, after, galley, move_fridge }
 

@@ -37,7 +37,7 @@ pub fn CompareScreen.new() -> CompareScreen { CompareScreen {} }
 
 // Returns whether either map is cut off.
 pub fn CompareScreen.show(edit self, edit state: App, edit scroll: Scroll) -> Bool {
-  state.keep_shown_baseline()
+  state.look_at_comparison()
 
   var is_cut_off = false
   match state.comparison {
