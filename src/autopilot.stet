@@ -72,17 +72,6 @@ fn free_goals(state: Rush, cook: Cook) -> List<Square> {
     .filter(square => not state.has_open_door(square))
 }
 
-// The squares on which they could begin it if nobody were at work and every door were shut.
-fn all_goals(state: Rush, cook: Cook) -> List<Square> {
-  claim every square: Square {
-    result.has(square)
-      == (state.room.is_floor(square)
-        and any station: Square { rush.is_goal(state, station, cook, square) })
-  }
-
-  state.room.work_squares(state.stations_for(cook))
-}
-
 spec fn is_clear(state: Rush, square: Square) -> Bool {
   state.room.is_floor(square)
     and not rush.is_under_door(state, square)
@@ -140,8 +129,8 @@ pub fn choose(state: Rush, cook: Cook) -> Move {
 
 fn pursue_task(state: Rush, cook: Cook) -> Move {
   spec free_steps = routes.distances(open_squares(state, cook), free_goals(state, cook))
-  spec open_steps = routes.distances(open_squares(state, cook), all_goals(state, cook))
-  spec queue_steps = routes.distances(state.room.empty_floor(), all_goals(state, cook))
+  spec open_steps = routes.distances(open_squares(state, cook), state.all_goals(cook))
+  spec queue_steps = routes.distances(state.room.empty_floor(), state.all_goals(cook))
   claim if cook.worked > 0 {
     result is :work
   } else if distance(free_steps, cook.square) >= 0 {
@@ -176,7 +165,7 @@ fn pursue_task(state: Rush, cook: Cook) -> Move {
   }
 
   // With nowhere in reach to begin now, they go and wait beside the nearest of their stations.
-  goals = all_goals(state, cook)
+  goals = state.all_goals(cook)
   if routes.first_steps(is_open, goals, cook.square) is some(directions) {
     return follow(state, cook, directions)
   }

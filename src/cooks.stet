@@ -13,7 +13,7 @@ pub type Holdup =
   | open_door
   | cook(CookNumber)
   | wrong_station
-  | station_in_use
+  | in_use_or_full
   | by_choice
 
 // Which of their unserved orders a cook takes for a turn.

@@ -92,6 +92,11 @@ fn blocked_dishes(room: Layout, booked: Bookings, turn: Size, crew: [Cook]) -> L
   )
 }
 
+// The dishes that are left in, as this turn starts.
+pub fn dishes(room: Layout, booked: Bookings, turn: Size, crew: [Cook]) -> List<Blocked> {
+  jams.without_jams(blocked_dishes(room, booked, turn, crew))
+}
+
 // The stations whose dishes are left in, as this turn starts.
 pub fn stations(room: Layout, booked: Bookings, turn: Size, crew: [Cook]) -> List<Square> {
   spec blocked = blocked_dishes(room, booked, turn, crew)
@@ -110,5 +115,5 @@ pub fn stations(room: Layout, booked: Bookings, turn: Size, crew: [Cook]) -> Lis
     }
   }
 
-  jams.without_jams(blocked_dishes(room, booked, turn, crew)).map(dish => dish.station)
+  dishes(room, booked, turn, crew).map(dish => dish.station)
 }

@@ -140,6 +140,14 @@ pub fn Rush.dish_in(self, station: Square) -> Dish? { @bookings.dish_in(station,
 // The stations whose dishes are left in. This is the answer for a turn only as that turn starts.
 pub fn Rush.left_in(self) -> List<Square> { left_in.stations(@room, @bookings, @turn, @cooks) }
 
+// If this order's dish is left in as this turn starts, the name of the station that it waits for.
+pub fn Rush.awaited_station(self, order: Size) -> Text? {
+  dishes = left_in.dishes(@room, @bookings, @turn, @cooks)
+  dish = try dishes.first_where(each => @dish_in(each.station)?.order == order)
+  :station(awaited) = @room.tiles.at(dish.next_stations[0]) else panic("a dish waits for a station")
+  awaited.name
+}
+
 fn Rush.admits(self, station: Square, cook: Cook) -> Bool {
   @bookings.admits(station, @turn, cook.number, cook.task())
 }
@@ -157,11 +165,33 @@ pub fn Rush.stations_for(self, cook: Cook) -> List<Square> {
   @room.stations_named(cook.task().stage.station).filter(station => @admits(station, cook))
 }
 
+// The squares on which the cook could begin their task if nobody were at work and every door were
+// shut.
+pub fn Rush.all_goals(self, cook: Cook) -> List<Square> {
+  claim every square: Square {
+    result.has(square)
+      == (@room.is_floor(square) and any station: Square { is_goal(self, station, cook, square) })
+  }
+
+  @room.work_squares(@stations_for(cook))
+}
+
 // Whether this is the right place for the cook's task, even if it's full or in use.
 pub fn Rush.is_next_station(self, station: Square, cook: Cook) -> Bool {
   cook.has_task()
     and @room.is_station(station, cook.task().stage.station)
     and (cook.task().action is not :unload or @admits(station, cook))
+}
+
+// Whether the cook is in the right place for their task, but every station for it there is full.
+pub fn Rush.is_at_full_station(self, cook: Cook) -> Bool {
+  require cook.has_task()
+
+  beside = cook.reach.filter(station => {
+    cook.square.is_beside(@room.front_of(station)) and @is_next_station(station, cook)
+  })
+
+  not beside.is_empty() and beside.all(station => not @admits(station, cook))
 }
 
 // The position in `cooks` of whoever stands there.
@@ -225,7 +255,7 @@ fn Rush.work_outcome(self, cook: Cook, chosen: Square?) -> Outcome {
     if @has_open_door(cook.square) { return :wait(:open_door) }
     if @is_free(station) and @admits(station, cook) { return :start_work(station) }
     if holdup is not :cook(_) {
-      holdup = if @worker_at_door(station) is some(other) { :cook(other) } else { :station_in_use }
+      holdup = if @worker_at_door(station) is some(other) { :cook(other) } else { :in_use_or_full }
     }
   }
 

@@ -4,7 +4,7 @@ import extra/tui { Run, Style }
 import ./app { App }
 import ./cooks { Cook, Holdup, Tally }
 import ./floor_map { FloorMap }
-import ./grid { Direction, Square }
+import ./grid { Direction }
 import ./jobs { Action, Task }
 import ./rush { Rush }
 import ./viewports { Scroll, Viewport }
@@ -90,13 +90,9 @@ table scroll_key(side: Direction) -> Char {
   :west  => 'H'
 }
 
-fn goals(state: Rush, cook: Cook) -> List<Square> {
-  state.room.work_squares(state.stations_for(cook))
-}
-
 fn kitchen(walk: Walk, edit scroll: Scroll) -> Viewport {
   state = walk.state
-  marked = if walk.owner() is some(cook) and cook.has_task() { goals(state, cook) } else { [] }
+  marked = if walk.owner() is some(cook) and cook.has_task() { state.all_goals(cook) } else { [] }
   map = FloorMap { title: "Kitchen", cells: floor_map.of_rush(state, marked) }
   shown = floor_map.show([map], state.lead().square, scroll)
   for side in Direction.all {
@@ -150,14 +146,6 @@ fn stages(cook: Cook) {
   ui.styled_text(runs)
 }
 
-// If the dish for this task is left in, the station that it needs next.
-fn awaited_station(state: Rush, cook: Cook, task: Task) -> Text? {
-  if not state.left_in().any(station => state.dish_in(station)?.order == task.order) { return none }
-
-  at = if task.order == cook.tasks[cook.done].order { cook.done } else { cook.second }
-  cook.tasks[at + 1].stage.station
-}
-
 fn loaded_dishes(state: Rush, cook: Cook) {
   dishes = cook.reach
     .filter_map(station => state.dish_in(station))
@@ -167,7 +155,7 @@ fn loaded_dishes(state: Rush, cook: Cook) {
     dish = dishes.first_where(each => each.order == task.order) else continue
     progress = if dish.turns_left > 0 {
       "ready in {dish.turns_left}"
-    } else if awaited_station(state, cook, task) is some(station) {
+    } else if state.awaited_station(task.order) is some(station) {
       "ready, but {station} is full"
     } else {
       "ready"
@@ -177,9 +165,9 @@ fn loaded_dishes(state: Rush, cook: Cook) {
   }
 }
 
-fn idle_reason(state: Rush, cook: Cook, task: Task) -> Text {
+fn idle_reason(state: Rush, task: Task) -> Text {
   needed = if task.action is :unload {
-    awaited_station(state, cook, task) else return "order {task.order + 1} is cooking"
+    state.awaited_station(task.order) else return "order {task.order + 1} is cooking"
   } else {
     task.stage.station
   }
@@ -188,7 +176,7 @@ fn idle_reason(state: Rush, cook: Cook, task: Task) -> Text {
 }
 
 fn idle_advice(state: Rush, cook: Cook) -> Text {
-  reasons = cook.next_tasks().map(task => idle_reason(state, cook, task))
+  reasons = cook.next_tasks().map(task => idle_reason(state, task))
   "You're idle: {reasons.join(", and ")}. Press . to pass a turn, or walk."
 }
 
@@ -203,9 +191,10 @@ fn advice(state: Rush, cook: Cook) -> Text {
   match state.outcome(cook, :work) {
     :keep_working => "Keep at it with Space: {stage.turns - cook.worked} to go."
     :start_work(_) => "Press Space to {verb(action)} {stage.station}."
-    :wait(holdup) if holdup is not :wrong_station and not goals(state, cook).has(cook.square) =>
+    // Waiting for a door or a cook wouldn't empty the station, so this comes before those.
+    :wait(_) if state.is_at_full_station(cook) =>
       "This {stage.station} is full. Walk with the arrow keys to a ◆ by another."
-    :wait(:station_in_use) => "{stage.station} is in use. Press . to wait."
+    :wait(:in_use_or_full) => "{stage.station} is in use. Press . to wait."
     :wait(:open_door) => "An oven door is open over your square. Step off it, or press . to wait."
     :wait(:cook(number)) => "Cook {number} is working where the oven door opens. Press . to wait."
     else => "You're (1). Walk with the arrow keys to a ◆ by {stage.station}."
@@ -214,7 +203,7 @@ fn advice(state: Rush, cook: Cook) -> Text {
 
 // Why the cook has just waited, unless they're now idle, or it was about another order's station.
 fn current_holdup(cook: Cook) -> Holdup? {
-  is_about_station = cook.holdup is some(:station_in_use | :wrong_station)
+  is_about_station = cook.holdup is some(:in_use_or_full | :wrong_station)
   if cook.is_idle() or (cook.has_switched and is_about_station) { none } else { cook.holdup }
 }
 
@@ -237,7 +226,7 @@ fn doing(cook: Cook) -> Text {
   match holdup {
     :open_door => "waiting for an oven door"
     :cook(number) => "waiting for cook {number}"
-    :station_in_use => "waiting for {stage.station}"
+    :in_use_or_full => "waiting for {stage.station}"
     :wrong_station => "not at {stage.station} yet"
     :counter | :by_choice => "waiting"
   }
