@@ -39,7 +39,7 @@ fn prospect(
   room: Layout,
   booked: Bookings,
   turn: Size,
-  left: [Square],
+  left_in_stations: [Square],
   cook: Cook,
   at: Size,
 ) -> Prospect {
@@ -47,7 +47,7 @@ fn prospect(
   has_station = cook.reach.any(station => {
     room.is_station(station, task.stage.station)
       and booked.admits(station, turn, cook.number, task)
-      and not left.has(station)
+      and not left_in_stations.has(station)
   })
 
   if not has_station {
@@ -71,29 +71,29 @@ spec fn has_station_for(
   room: Layout,
   booked: Bookings,
   turn: Int,
-  left: [Square],
+  left_in_stations: [Square],
   cook: Cook,
   at: Size,
 ) -> Bool {
   at < cook.tasks.size and any station in cook.reach[..] {
     room.is_station(station, cook.tasks[at].stage.station)
       and bookings.is_admitted(booked.all, station, turn, cook.number, cook.tasks[at])
-      and not left.has(station)
+      and not left_in_stations.has(station)
   }
 }
 
 // Of their first two unserved orders, a cook takes the first that's ready to unload, or else the
-// first that has a station to go to. They pass over a dish that's in one of the stations in `left`.
+// first that has a station to go to. They pass over a dish that's left in.
 pub spec fn is_right(
   room: Layout,
   booked: Bookings,
   turn: Int,
-  left: [Square],
+  left_in_stations: [Square],
   cook: Cook,
   choice: Choice,
 ) -> Bool {
-  can_take_first = has_station_for(room, booked, turn, left, cook, cook.done)
-  can_take_second = has_station_for(room, booked, turn, left, cook, cook.second)
+  can_take_first = has_station_for(room, booked, turn, left_in_stations, cook, cook.done)
+  can_take_second = has_station_for(room, booked, turn, left_in_stations, cook, cook.second)
   is_first_ready = can_take_first and cook.tasks[cook.done].action is :unload
   is_second_ready = can_take_second and cook.tasks[cook.second].action is :unload
   match choice {
@@ -107,13 +107,13 @@ pub fn next_order(
   room: Layout,
   booked: Bookings,
   turn: Size,
-  left: [Square],
+  left_in_stations: [Square],
   cook: Cook,
 ) -> Choice {
-  claim is_right(room, booked, turn, left, cook, result)
+  claim is_right(room, booked, turn, left_in_stations, cook, result)
 
   preferred(
-    prospect(room, booked, turn, left, cook, cook.done),
-    prospect(room, booked, turn, left, cook, cook.second),
+    prospect(room, booked, turn, left_in_stations, cook, cook.done),
+    prospect(room, booked, turn, left_in_stations, cook, cook.second),
   )
 }

@@ -5,7 +5,9 @@ import ./grid { Square }
 // A ready dish in `station`. Its next stage could be at any of `next_stations`, but all are full.
 pub data Blocked { station: Square, next_stations: List<Square> }
 
-// Every station that one of these dishes could go on to holds another of them, or that dish itself.
+// Every station that one of these dishes could go on to holds one of them. A dish that waited for
+// its own station would be a jam by itself, but a rush never gives one, since left_in.stet doesn't
+// count it as blocked.
 spec fn is_jam(group: [Blocked]) -> Bool {
   group.size > 0 and every dish in group {
     every next in dish.next_stations {

@@ -15,16 +15,19 @@ test "dishes stay if they wait, in the end, for a station that will empty" {
   expect staying("a:az") == "a" and staying("a:b b:az") == "ab"
 }
 
-test "a dish that waits only for its own station comes out" { expect staying("a:a") == "" }
-
 test "just the first dish of a jam comes out" {
   expect staying("a:b b:a") == "b" and staying("b:a a:b") == "a"
   expect staying("a:b b:c c:a") == "bc" and staying("a:ab b:ab") == "b"
 }
 
-test "each jam loses a dish of its own" { expect staying("a:b c:d b:a d:c e:e") == "bd" }
+test "each jam loses a dish of its own" { expect staying("a:b c:d b:a d:c") == "bd" }
 
 test "dishes that wait behind a jam stay, even if they also wait for each other" {
   expect staying("c:a a:b b:a") == "cb" and staying("a:b b:a c:a") == "bc"
-  expect staying("a:bc b:a c:c") == "ab"
+  expect staying("a:bc b:a c:d d:c") == "abd"
+}
+
+test "a dish that waited only for its own station would come out, though no rush gives one" {
+  expect staying("a:a") == ""
+  expect staying("a:b c:d b:a d:c e:e") == "bd" and staying("a:bc b:a c:c") == "ab"
 }

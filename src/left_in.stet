@@ -18,7 +18,8 @@ spec fn is_ready(booked: Bookings, turn: Int, cook: Cook, at: Size, station: Squ
     }
 }
 
-spec fn is_next_station(room: Layout, cook: Cook, at: Size, station: Square) -> Bool {
+// The station is in the cook's reach, and would do for the task after the one at this position.
+spec fn suits_next_stage(room: Layout, cook: Cook, at: Size, station: Square) -> Bool {
   at + 1 < cook.tasks.size
     and cook.reach.has(station)
     and room.is_station(station, cook.tasks[at + 1].stage.station)
@@ -28,10 +29,10 @@ spec fn is_next_station(room: Layout, cook: Cook, at: Size, station: Square) -> 
 // is full.
 spec fn is_blocked(room: Layout, booked: Bookings, turn: Int, cook: Cook, at: Size) -> Bool {
   any station in cook.reach[..] {
-    is_ready(booked, turn, cook, at, station) and not is_next_station(room, cook, at, station)
+    is_ready(booked, turn, cook, at, station) and not suits_next_stage(room, cook, at, station)
   }
     and every next in cook.reach[..] {
-      if is_next_station(room, cook, at, next) { bookings.is_full(booked.all, next, turn) }
+      if suits_next_stage(room, cook, at, next) { bookings.is_full(booked.all, next, turn) }
     }
 }
 
@@ -46,9 +47,9 @@ spec fn describes(
 ) -> Bool {
   is_blocked(room, booked, turn, cook, at)
     and is_ready(booked, turn, cook, at, dish.station)
-    and not is_next_station(room, cook, at, dish.station)
+    and not suits_next_stage(room, cook, at, dish.station)
     and every next: Square {
-      dish.next_stations.has(next) == is_next_station(room, cook, at, next)
+      dish.next_stations.has(next) == suits_next_stage(room, cook, at, next)
     }
 }
 
@@ -59,11 +60,13 @@ fn blocked_dish(room: Layout, booked: Bookings, turn: Size, cook: Cook, at: Size
   (task, next) = (try cook.tasks.get(at), try cook.tasks.get(at + 1))
   if task.action is not :unload or next.order != task.order { return none }
 
-  station = try cook.reach.first_where(each => {
-    booked.admits(each, turn, cook.number, task)
-      and booked.is_free(each, turn)
-      and not room.is_station(each, next.stage.station)
-  })
+  // This has the dish's own station if the dish is ready, and is otherwise empty.
+  ready_in = cook.reach.filter(
+    each => booked.admits(each, turn, cook.number, task) and booked.is_free(each, turn)
+  )
+
+  // A dish is never left in a station that would do for its next stage.
+  station = try ready_in.first_where(each => not room.is_station(each, next.stage.station))
 
   next_stations = cook.reach.filter(each => room.is_station(each, next.stage.station))
   if next_stations.any(each => booked.dish_in(each, turn) is none) { return none }

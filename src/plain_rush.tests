@@ -410,7 +410,7 @@ fn expect_same(state: Rush, plain: PlainRush) {
   for station in plain.stations {
     expect state.dish_in(station.square).map(dish => (Int(dish.order), dish.turns_left))
       == station.dish.map(dish => (dish.order, dish.turns_to_cook))
-    expect state.left_in().has(station.square) == (station.dish?.is_left_in == true)
+    expect state.left_in_stations().has(station.square) == (station.dish?.is_left_in == true)
   }
 
   expect state.total() == Tally {

@@ -35,7 +35,7 @@ pub type Rush {
   }
 
   claim every cook in @cooks {
-    if cook.is_working() { is_at_next_station(@room, cook) }
+    if cook.is_working() { is_at_task_station(@room, cook) }
   }
 
   claim every cook in @cooks {
@@ -138,7 +138,9 @@ pub fn Rush.is_free(self, station: Square) -> Bool {
 pub fn Rush.dish_in(self, station: Square) -> Dish? { @bookings.dish_in(station, @turn) }
 
 // The stations whose dishes are left in. This is the answer for a turn only as that turn starts.
-pub fn Rush.left_in(self) -> List<Square> { left_in.stations(@room, @bookings, @turn, @cooks) }
+pub fn Rush.left_in_stations(self) -> List<Square> {
+  left_in.stations(@room, @bookings, @turn, @cooks)
+}
 
 // If this order's dish is left in as this turn starts, the name of the station that it waits for.
 pub fn Rush.awaited_station(self, order: Size) -> Text? {
@@ -177,7 +179,7 @@ pub fn Rush.all_goals(self, cook: Cook) -> List<Square> {
 }
 
 // Whether this is the right place for the cook's task, even if it's full or in use.
-pub fn Rush.is_next_station(self, station: Square, cook: Cook) -> Bool {
+pub fn Rush.is_task_station(self, station: Square, cook: Cook) -> Bool {
   cook.has_task()
     and @room.is_station(station, cook.task().stage.station)
     and (cook.task().action is not :unload or @admits(station, cook))
@@ -188,7 +190,7 @@ pub fn Rush.is_at_full_station(self, cook: Cook) -> Bool {
   require cook.has_task()
 
   beside = cook.reach.filter(station => {
-    cook.square.is_beside(@room.front_of(station)) and @is_next_station(station, cook)
+    cook.square.is_beside(@room.front_of(station)) and @is_task_station(station, cook)
   })
 
   not beside.is_empty() and beside.all(station => not @admits(station, cook))
@@ -251,7 +253,7 @@ fn Rush.work_outcome(self, cook: Cook, chosen: Square?) -> Outcome {
 
     if chosen is not none and chosen != station { continue }
     if not cook.square.is_beside(@room.front_of(station)) { continue }
-    if not @is_next_station(station, cook) { continue }
+    if not @is_task_station(station, cook) { continue }
     if @has_open_door(cook.square) { return :wait(:open_door) }
     if @is_free(station) and @admits(station, cook) { return :start_work(station) }
     if holdup is not :cook(_) {
@@ -290,12 +292,12 @@ pub fn Rush.outcome(self, cook: Cook, move: Move) -> Outcome {
 pub fn Rush.play(edit self, move: Move) {
   // Beyond that move, all that happens is that the cooks take their orders if a turn has started.
   spec moved = after_move(old self, move)
-  spec left = left_in.stations(moved.room, moved.bookings, moved.turn, moved.cooks)
+  spec left_in_stations = left_in.stations(moved.room, moved.bookings, moved.turn, moved.cooks)
   claim @room == moved.room and @turn == moved.turn and @cooks.size == moved.cooks.size
   claim identical(@bookings, moved.bookings)
   claim every at, cook in @cooks {
     if @turn > old @turn {
-      has_taken_order(@room, @bookings, @turn, left, moved.cooks[at], cook)
+      has_taken_order(@room, @bookings, @turn, left_in_stations, moved.cooks[at], cook)
     } else {
       identical(cook, moved.cooks[at])
     }
@@ -311,7 +313,7 @@ pub fn Rush.play(edit self, move: Move) {
   turn = @turn
   @make_move(move)
   if @turn > turn {
-    take_orders(edit @cooks, @room, @bookings, @turn, @left_in())
+    take_orders(edit @cooks, @room, @bookings, @turn, @left_in_stations())
   }
 }
 
@@ -396,15 +398,21 @@ fn Rush.make_move(edit self, move: Move) {
   if first_to_move(@cooks, @turn) is none { @turn += 1 }
 }
 
-fn take_orders(edit crew: List<Cook>, room: Layout, booked: Bookings, turn: Size, left: [Square]) {
+fn take_orders(
+  edit crew: List<Cook>,
+  room: Layout,
+  booked: Bookings,
+  turn: Size,
+  left_in_stations: [Square],
+) {
   claim crew.size == old crew.size
   claim every at, cook in crew {
-    has_taken_order(room, booked, turn, left, (old crew)[at], cook)
+    has_taken_order(room, booked, turn, left_in_stations, (old crew)[at], cook)
   }
 
   for edit cook in crew {
     if cook.is_present() and not cook.is_working() {
-      cook.turn_to(choices.next_order(room, booked, turn, left, cook))
+      cook.turn_to(choices.next_order(room, booked, turn, left_in_stations, cook))
     }
   }
 }

@@ -48,7 +48,7 @@ spec fn has_advanced(before: Cook, after: Cook) -> Bool {
   after.done != before.done or after.second != before.second or after.worked != before.worked
 }
 
-spec fn is_at_next_station(room: Layout, cook: Cook) -> Bool {
+spec fn is_at_task_station(room: Layout, cook: Cook) -> Bool {
   cook.has_task() and any station: Square {
     room.is_station(station, cook.tasks[cook.current()].stage.station)
       and cook.square.is_beside(room.front_of(station))
@@ -63,7 +63,7 @@ spec fn keeps_to_recipe(room: Layout, before: Cook, after: Cook) -> Bool {
   }
 
   if not has_advanced(before, after) { return true }
-  if not is_at_next_station(room, before) or after.square != before.square { return false }
+  if not is_at_task_station(room, before) or after.square != before.square { return false }
 
   cooks.has_worked_once(before, after)
 }
@@ -223,7 +223,7 @@ spec fn has_taken_order(
   room: Layout,
   booked: Bookings,
   turn: Int,
-  left: [Square],
+  left_in_stations: [Square],
   before: Cook,
   after: Cook,
 ) -> Bool {
@@ -235,7 +235,7 @@ spec fn has_taken_order(
     and after.tally == before.tally
     and after.holdup == before.holdup
     and if after.is_present() and after.worked == 0 {
-      choices.is_right(room, booked, turn, left, after, after.choice)
+      choices.is_right(room, booked, turn, left_in_stations, after, after.choice)
     } else {
       identical(after, before)
     }

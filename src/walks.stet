@@ -87,6 +87,6 @@ pub fn Walk.move_toward(self, direction: Direction) -> Move? {
   target = cook.square.toward(direction)
   if @state.room.is_floor(target) { return :step(direction) }
 
-  is_next = @state.is_next_station(target, cook)
+  is_next = @state.is_task_station(target, cook)
   if is_next and @state.room.door_of(target) is none { :work_at(target) } else { none }
 }
