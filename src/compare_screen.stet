@@ -5,6 +5,7 @@ import ./app { App }
 import ./comparisons { Comparison }
 import ./cooks { Tally }
 import ./floor_map { FloorMap }
+import ./scrolling { ScrollKeys }
 import ./viewports { Scroll, Viewport }
 import ./widgets
 
@@ -24,6 +25,8 @@ fn columns_for(rows: [List<Text>]) -> List<ui.TableColumn> {
   columns
 }
 
+const scroll_keys = ScrollKeys.arrows
+
 // Even skipping to the end goes a few turns at a time, so that keys work during a long rush.
 table Pace | period: Duration | turns: Size {
   skipping | 1ms              | 50
@@ -35,14 +38,17 @@ pub type CompareScreen { pace: Pace? = :skipping }
 
 pub fn CompareScreen.new() -> CompareScreen { CompareScreen {} }
 
-// Returns whether either map is cut off.
-pub fn CompareScreen.show(edit self, edit state: App, edit scroll: Scroll) -> Bool {
+// Returns the scrolling keys for the line of keys to name, if any.
+pub fn CompareScreen.show(edit self, edit state: App, edit scroll: Scroll) -> ScrollKeys? {
   state.look_at_comparison()
 
-  var is_cut_off = false
+  var keys_to_name: ScrollKeys? = none
   match state.comparison {
     :ready(comparison) => {
-      is_cut_off = kitchens(comparison, edit scroll).is_cut_off()
+      shown = draw_kitchens(comparison, scroll)
+      scroll_keys.handle(shown, edit scroll)
+      keys_to_name = scroll_keys.if_cut_off(shown)
+      floor_map.legend()
       results(state, comparison)
     }
     :not_ready(reason) => {
@@ -67,7 +73,7 @@ pub fn CompareScreen.show(edit self, edit state: App, edit scroll: Scroll) -> Bo
   if ui.is_pressed(:char('b'), help: baseline_help) { state.replace_baseline() }
   if ui.is_pressed(:char('s'), help: swap_help) { state.swap_layouts() }
 
-  is_cut_off
+  keys_to_name
 }
 
 fn is_replaying(state: App) -> Bool {
@@ -101,15 +107,12 @@ fn CompareScreen.replay(edit self, edit state: App, edit scroll: Scroll) {
   }
 }
 
-fn kitchens(comparison: Comparison, edit scroll: Scroll) -> Viewport {
+fn draw_kitchens(comparison: Comparison, scroll: Scroll) -> Viewport {
   maps = [
     FloorMap { title: "Before (baseline)", cells: floor_map.of_rush(comparison.before) },
     FloorMap { title: "Now", cells: floor_map.of_rush(comparison.after) },
   ]
-  shown = floor_map.show(maps, comparison.after.lead().square, scroll)
-  floor_map.legend()
-  if widgets.pressed_direction() is some(side) { scroll = scroll.toward(side, shown) }
-  shown
+  floor_map.show(maps, comparison.after.lead().square, scroll)
 }
 
 fn results(state: App, comparison: Comparison) {

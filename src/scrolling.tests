@@ -1,7 +1,7 @@
 // Maps that don't fit on the screen.
 import random
 import ./app { Plan }
-import ./grid { Direction, Square }
+import ./grid { Square }
 import ./helpers { marks, one_each }
 import ./layout { Layout, Station }
 import ./sample

@@ -1,11 +1,12 @@
 // The tabs around the screens, and the keys that work on all of them.
 import extra/term_ui as ui
-import extra/tui { Run, Style }
+import extra/tui { Style }
 import ./app { App }
 import ./compare_screen { CompareScreen }
 import ./layout_screen { LayoutScreen }
 import ./orders_screen { OrdersScreen }
 import ./recipes_screen { RecipesScreen }
+import ./scrolling { ScrollKeys }
 import ./viewports { Scroll }
 import ./walk_screen
 import ./widgets
@@ -41,13 +42,13 @@ pub fn View.new(state: App) -> View {
 
 pub fn View.show(edit self, edit state: App) {
   @tabs()
-  var scroll_keys: Text? = none
+  var scroll_keys: ScrollKeys? = none
   ui.component(@tab.name, () => match @tab {
-    :walk => if walk_screen.show(edit state, edit @scroll) { scroll_keys = "HJKL" }
+    :walk => scroll_keys = walk_screen.show(edit state, edit @scroll)
     :layout => @layout.show(edit state)
     :recipes => @recipes.show(edit state)
     :orders => @orders.show(edit state)
-    :compare => if @compare.show(edit state, edit @scroll) { scroll_keys = "arrows" }
+    :compare => scroll_keys = @compare.show(edit state, edit @scroll)
   })
 
   if @tab is not :walk {
@@ -59,16 +60,9 @@ pub fn View.show(edit self, edit state: App) {
   key_line(scroll_keys)
 }
 
-// `ui.key_help` would name the four scrolling keys one by one, which doesn't fit 80 columns.
-fn key_line(scroll_keys: Text?) {
+fn key_line(scroll_keys: ScrollKeys?) {
   ui.row(gap: 2, () => {
-    if scroll_keys is some(keys) {
-      ui.styled_text(
-        [Run { text: "{keys} " }, Run { text: "scroll", style: ui.theme().muted }],
-        wraps: false,
-      )
-    }
-
+    if scroll_keys is some(keys) { keys.show_help() }
     ui.column(width: :fill, () => ui.key_help())
   })
 }

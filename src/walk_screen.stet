@@ -4,12 +4,15 @@ import extra/tui { Run, Style }
 import ./app { App }
 import ./cooks { Cook, Holdup, Tally }
 import ./floor_map { FloorMap }
-import ./grid { Direction }
 import ./jobs { Action, Task }
 import ./rush { Rush }
+import ./scrolling { ScrollKeys }
 import ./viewports { Scroll, Viewport }
 import ./walks { Walk }
 import ./widgets
+
+// The arrows walk her cook.
+const scroll_keys = ScrollKeys.capitals
 
 fn crew_columns(total: Tally) -> List<ui.TableColumn> {
   [
@@ -28,27 +31,29 @@ fn count_column(title: Str, total: Int) -> ui.TableColumn {
   ui.TableColumn { title, width: :fixed(max("{total}".size, 5)), align: :right }
 }
 
-// Returns whether the map is cut off.
-pub fn show(edit state: App, edit scroll: Scroll) -> Bool {
+// Returns the scrolling keys for the line of keys to name, if any.
+pub fn show(edit state: App, edit scroll: Scroll) -> ScrollKeys? {
   walk = match state.walk {
     :ready(ready) => ready
     :not_ready(reason) => {
       ui.text("The rush can't start. {reason.message()}", style: widgets.bad)
       ui.spacer()
-      return false
+      return none
     }
   }
 
-  var is_cut_off = false
+  var keys_to_name: ScrollKeys? = none
   ui.row(height: :fill, gap: 1, () => {
-    is_cut_off = kitchen(walk, edit scroll).is_cut_off()
+    shown = draw_kitchen(walk, scroll)
+    scroll_keys.handle(shown, edit scroll)
+    keys_to_name = scroll_keys.if_cut_off(shown)
     ui.column(width: :fixed(32), padding: (0, 1), () => ticket(walk))
   })
 
   floor_map.legend()
   crew(walk.state)
   handle_keys(edit state, edit scroll)
-  is_cut_off
+  keys_to_name
 }
 
 fn turn_of(state: App) -> Size? {
@@ -83,23 +88,11 @@ fn handle_keys(edit state: App, edit scroll: Scroll) {
   if turn_of(state) != turn { scroll = :following }
 }
 
-table scroll_key(side: Direction) -> Char {
-  :north => 'K'
-  :east  => 'L'
-  :south => 'J'
-  :west  => 'H'
-}
-
-fn kitchen(walk: Walk, edit scroll: Scroll) -> Viewport {
+fn draw_kitchen(walk: Walk, scroll: Scroll) -> Viewport {
   state = walk.state
   marked = if walk.owner() is some(cook) and cook.has_task() { state.all_goals(cook) } else { [] }
   map = FloorMap { title: "Kitchen", cells: floor_map.of_rush(state, marked) }
-  shown = floor_map.show([map], state.lead().square, scroll)
-  for side in Direction.all {
-    if ui.is_pressed(:char(scroll_key(side))) { scroll = scroll.toward(side, shown) }
-  }
-
-  shown
+  floor_map.show([map], state.lead().square, scroll)
 }
 
 fn ticket(walk: Walk) {
