@@ -9,22 +9,6 @@ import ./scrolling { ScrollKeys }
 import ./viewports { Scroll, Viewport }
 import ./widgets
 
-// The heading takes two lines, to fit 80 columns.
-const groups: List<Text> = ["", "Steps", "", "", "Waits", "", "", "Idle", "", ""]
-
-// Each count's column is as wide as its longest entry in these rows.
-fn columns_for(rows: [List<Text>]) -> List<ui.TableColumn> {
-  var columns: List<ui.TableColumn> = [ui.TableColumn { title: "Cook" }]
-  for at in 1..groups.size {
-    var width: Size = "before".size
-    for cells in rows { width = max(width, cells[at].size) }
-    title = ["before", "now", "change"][(at - 1) % 3]
-    columns.push(ui.TableColumn { title, width: :fixed(width), align: :right })
-  }
-
-  columns
-}
-
 const scroll_keys = ScrollKeys.arrows
 
 // Even skipping to the end goes a few turns at a time, so that keys work during a long rush.
@@ -115,20 +99,78 @@ fn draw_kitchens(comparison: Comparison, scroll: Scroll) -> Viewport {
   floor_map.show(maps, comparison.after.lead().square, scroll)
 }
 
+table Count | heading: Str {
+  steps     | "Steps"
+  waits     | "Waits"
+  idle      | "Idle"
+}
+
+fn Count.in_tally(self, tally: Tally) -> Int {
+  match self {
+    :steps => tally.steps
+    :waits => tally.waits
+    :idle => tally.idle
+  }
+}
+
+type Figure = before | now | change
+type Column { count: Count, figure: Figure }
+
+// The table's columns, after the one for the cook.
+const count_columns: List<Column> =
+  Count.all.flat_map(count => Figure.all.map(figure => Column { count, figure }))
+
+// The heading takes two lines, to fit 80 columns. This is the upper one.
+fn Column.heading(self) -> Text {
+  if @figure is :before { @count.heading } else { "" }
+}
+
+// This is none if it needs a layout that the owner hasn't walked.
+fn Column.entry(self, before: Tally?, after: Tally?) -> Text? {
+  match @figure {
+    :before => "{@count.in_tally(try before)}"
+    :now => "{@count.in_tally(try after)}"
+    :change => {
+      change = @count.in_tally(try after) - @count.in_tally(try before)
+      if change > 0 { "+{change}" } else { "{change}" }
+    }
+  }
+}
+
+fn row(title: Text, entry: fn(Column) -> Text) -> List<Text> {
+  [title] + count_columns.map(column => entry(column))
+}
+
+fn counts_row(title: Text, before: Tally?, after: Tally?) -> List<Text> {
+  row(title, column => column.entry(before, after) else "")
+}
+
+// Each count's column is as wide as its longest entry in these rows.
+fn columns_for(rows: [List<Text>]) -> List<ui.TableColumn> {
+  var columns: List<ui.TableColumn> = [ui.TableColumn { title: "Cook" }]
+  for at, column in count_columns {
+    var width: Size = "before".size
+    for cells in rows { width = max(width, cells[1 + at].size) }
+    columns.push(ui.TableColumn { title: column.figure.name, width: :fixed(width), align: :right })
+  }
+
+  columns
+}
+
 fn results(state: App, comparison: Comparison) {
   before = comparison.before
   after = comparison.after
   orders = state.plan.work.orders.size.with_noun("order", "orders")
   crew = List.filled_by(before.cooks.size, at => {
-    row("{before.cooks[at].number}", before.cooks[at].tally, after.cooks[at].tally)
+    counts_row("{before.cooks[at].number}", before.cooks[at].tally, after.cooks[at].tally)
   })
 
-  total = row("All", before.total(), after.total())
+  total = counts_row("All", before.total(), after.total())
   (earlier, later) = (state.walked_in(before.room), state.walked_in(after.room))
-  by_hand = row("1, by hand", earlier, later)
+  by_hand = counts_row("1, by hand", earlier, later)
   columns = columns_for(crew + [total, by_hand])
   ui.panel("The same {orders}, with every cook on autopilot", () => {
-    widgets.fixed_row(columns, ui.theme().muted, groups)
+    widgets.fixed_row(columns, ui.theme().muted, row("", column => column.heading()))
     widgets.table_head(columns)
     widgets.table_body(crew.size, at => widgets.table_row(columns, Style {}, crew[at]))
     widgets.fixed_row(columns, Style { bold: true }, total)
@@ -138,23 +180,6 @@ fn results(state: App, comparison: Comparison) {
   })
 
   ui.text(verdict(comparison), style: Style { bold: true })
-}
-
-fn row(title: Text, before: Tally?, after: Tally?) -> List<Text> {
-  [title]
-    + counts(before?.steps, after?.steps)
-    + counts(before?.waits, after?.waits)
-    + counts(before?.idle, after?.idle)
-}
-
-fn counts(before: Int?, after: Int?) -> List<Text> {
-  change = if before is some(first) and after is some(second) {
-    if second > first { "+{second - first}" } else { "{second - first}" }
-  } else {
-    ""
-  }
-
-  [before.map(count => "{count}") else "", after.map(count => "{count}") else "", change]
 }
 
 fn difference(change: Int, noun: Str) -> Text {
