@@ -2,14 +2,10 @@ import random
 import ./cooks { Tally }
 import ./grid { Square }
 import ./helpers { one_each }
+import ./rush_helpers { finished_rush }
 import ./sample { sketch }
 
-fn finished(rows: [Str], dishes: [Str]) -> Rush {
-  var state = Rush.new(sketch(rows), one_each(dishes))
-  for _ in 0..200 { finish_turn(edit state) }
-  expect state.is_over()
-  state
-}
+fn finished(rows: [Str], dishes: [Str]) -> Rush { finished_rush(rows, one_each(dishes)) }
 
 test "a cook who's alone walks the shortest way, and never waits" {
   state = finished(["1.#F", "X.#.", "#..."], ["Fridge*2, Pass"])
@@ -18,13 +14,14 @@ test "a cook who's alone walks the shortest way, and never waits" {
 
 test "an open oven door sends a colleague the long way round" {
   rows = ["###v###", "#.1.2.#", "F.###.#", "#.....#"]
-  expect finished(rows, ["Oven*20", "Fridge"]).cooks[1].tally == Tally { steps: 8, work: 1 }
+  state = finished(rows, ["Oven*20", "Fridge"])
+  expect state.cooks[1].tally == Tally { steps: 8, work: 1 } and state.turn == 20
 }
 
 test "a colleague goes round an open door even while their station is in use" {
   state =
     finished(["####v####", "#.2..1..#", "#.#####G3", "#.......#"], ["Oven*30", "Grill", "Grill*12"])
-  expect state.cooks[1].tally == Tally { steps: 9, waits: 3, work: 1 }
+  expect state.cooks[1].tally == Tally { steps: 9, waits: 3, work: 1 } and state.turn == 30
 }
 
 test "when two meet in an aisle, the higher number goes round" {
@@ -40,13 +37,15 @@ test "with no way round, they squeeze past each other" {
 
 test "a cook queues for a station that's in use, unless it has a twin" {
   dishes = ["Grill*5", "Grill"]
-  expect finished(["G1.2...#"], dishes).cooks[1].tally == Tally { steps: 2, waits: 3, work: 1 }
-  expect finished(["G1.2...G"], dishes).cooks[1].tally == Tally { steps: 3, work: 1 }
+  (alone, with_twin) = (finished(["G1.2...#"], dishes), finished(["G1.2...G"], dishes))
+  expect alone.cooks[1].tally == Tally { steps: 2, waits: 3, work: 1 } and alone.turn == 6
+  expect with_twin.cooks[1].tally == Tally { steps: 3, work: 1 } and with_twin.turn == 5
 }
 
 test "a dead end that's packed with cooks clears" {
   dish = "Fridge, Pass, Fridge"
-  expect finished(["F4213X"], [dish, dish, dish, dish]).cooks.all(cook => cook.tally.work == 3)
+  state = finished(["F4213X"], [dish, dish, dish, dish])
+  expect state.cooks.all(cook => cook.tally.work == 3) and state.turn <= 200
 }
 
 fn tallies(state: Rush) -> List<Tally> { state.cooks.map(cook => cook.tally) }

@@ -1,19 +1,47 @@
 // Dishes that are loaded, left to cook and unloaded, with every cook on autopilot.
-import ./autopilot
 import ./helpers { bakery, one_rack, orders_of, rack_menu, shared_rack }
-import ./jobs { Jobs }
-import ./rush { Rush }
-import ./sample { sketch }
+import ./jobs { Jobs, Task }
+import ./rush_helpers { finished_rush, watch_rush }
 
 // Each cook's steps, waits, work and idle turns, and the turn on which the last dish was served.
 fn counts(rows: [Str], work: Jobs) -> Text {
-  var state = Rush.new(sketch(rows), work)
-  for _ in 0..300 { autopilot.finish_turn(edit state) }
-  expect state.is_over()
+  state = finished_rush(rows, work)
   tallies = state.cooks
     .map(cook => cook.tally)
     .map(tally => "{tally.steps} {tally.waits} {tally.work} {tally.idle}")
   "{tallies.join(", ")} on turn {state.turn}"
+}
+
+data TurnOfWork { turn: Int, task: Task }
+
+fn turns_of_work(rows: [Str], work: Jobs) -> List<TurnOfWork> {
+  var turns = List<TurnOfWork>()
+  _ = watch_rush(
+    rows,
+    work,
+    (before, now) => for at, cook in before.cooks {
+      if now.cooks[at].tally.work > cook.tally.work {
+        turns.push(TurnOfWork { turn: now.turn, task: cook.task() })
+      }
+    },
+  )
+
+  turns
+}
+
+// The turn on which each of a lone cook's orders is served.
+fn served_on(rows: [Str], orders: Str) -> List<Int> {
+  work = orders_of([orders])
+  var turns = List.filled(work.orders.size, 0)
+  for each in turns_of_work(rows, work) { turns[each.task.order] = each.turn }
+  turns
+}
+
+// The turns in which the order at this position is worked on at a station of this name.
+fn turns_at(name: Str, position: Int, rows: [Str], work: Jobs) -> List<Int> {
+  turns_of_work(rows, work)
+    .filter(each => each.task.order == position and each.task.stage.station == name)
+    .map(each => each.turn)
 }
 
 test "a cook with nothing else to do is idle while the dish cooks" {
@@ -37,19 +65,6 @@ test "a colleague passes a full station for its twin, unless that's walled off" 
   work = helpers.one_each(["Grill*1+9", "Fridge, Grill"])
   expect counts(["1G2..G", "##F###"], work) == "0 0 2 9, 2 0 2 0 on turn 11"
   expect counts(["1G2#.G", "##F###"], work) == "0 0 2 9, 0 0 2 10 on turn 12"
-}
-
-// The turn on which each of a lone cook's orders is served.
-fn served_on(rows: [Str], orders: Str) -> List<Int> {
-  work = orders_of([orders])
-  var state = Rush.new(sketch(rows), work), turns = List.filled(work.orders.size, 0)
-  for _ in 0..200 {
-    cook = copy state.cooks[0]
-    autopilot.finish_turn(edit state)
-    if state.cooks[0].tally.work > cook.tally.work { turns[cook.task().order] = state.turn }
-  }
-
-  turns
 }
 
 test "a dish that's ready interrupts no task, and comes before the next order" {
@@ -83,31 +98,15 @@ test "a higher number squeezes past an idle cook, after a wait" {
   work = orders_of(["Bake", "Bake Tea"])
   expect counts(rows, work) == "4 1 4 16, 6 2 5 1 on turn 25"
 
-  var state = Rush.new(sketch(rows), work), squeezes = List<Int>()
-  for _ in 0..14 {
-    before = copy state.cooks[0]
-    autopilot.finish_turn(edit state)
-    if before.is_idle() and state.cooks[1].square == before.square { squeezes.push(state.turn) }
-  }
+  var squeezes = List<Int>()
+  _ = watch_rush(rows, work, (before, now) => {
+    (passed, passing) = (before.cooks[0], now.cooks[1])
+    if passed.is_idle() and passing.is_present() and passing.square == passed.square {
+      squeezes.push(now.turn)
+    }
+  })
 
   expect squeezes == [4, 12]
-}
-
-// The turns in which the order at this position is worked on at a station of this name.
-fn turns_at(name: Str, position: Int, rows: [Str], work: Jobs) -> List<Int> {
-  var state = Rush.new(sketch(rows), work), turns = List<Int>()
-  for _ in 0..200 {
-    before = copy state.cooks
-    autopilot.finish_turn(edit state)
-    for at, cook in before {
-      if state.cooks[at].tally.work == cook.tally.work { continue }
-      if cook.task().order == position and cook.task().stage.station == name {
-        turns.push(state.turn)
-      }
-    }
-  }
-
-  turns
 }
 
 test "a ready dish is left in until the rack is empty, and one out of reach doesn't count" {
@@ -147,11 +146,10 @@ test "a station that's merely in use holds nothing up" {
 
 test "a cook who's on the way to unload turns back when the rack fills" {
   work = orders_of(["Pie Tea", "Flan"], rack_menu)
-  var state = Rush.new(sketch(shared_rack), work), taken = List<Text>()
-  for _ in 1..=7 {
-    taken.push(state.cooks[0].task().dish)
-    autopilot.finish_turn(edit state)
-  }
+  var taken = List<Text>()
+  _ = watch_rush(shared_rack, work, (before, now) => {
+    if now.turn <= 7 { taken.push(before.cooks[0].task().dish) }
+  })
 
   expect taken == ["Pie", "Pie", "Tea", "Tea", "Tea", "Pie", "Tea"]
   expect turns_at("Rack", 2, shared_rack, work) == [6, 19]
