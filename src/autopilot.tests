@@ -30,7 +30,7 @@ test "when two meet in an aisle, the higher number goes round" {
   expect state.cooks[1].tally == Tally { steps: 8, work: 1 }
 }
 
-test "with no way round, they squeeze past each other" {
+test "two cooks who meet with no way round squeeze past each other" {
   state = finished(["F1..2X"], ["Pass", "Fridge"])
   expect state.cooks.all(cook => cook.tally == Tally { steps: 3, waits: 1, work: 1 })
 }
@@ -85,7 +85,7 @@ test "equally short steps are tried north, east, south and west" {
   expect first_move(["##.##", "F.1.#", "##.##", "##F##"]) == :step(:south)
 }
 
-test "a free square comes before that order, which still holds if every one is taken" {
+test "of equally short steps a free square comes first, and the compass decides if none is free" {
   expect first_move(["..F", "2..", "1.3"]) == :step(:east)
   expect first_move(["..F", "2..", "13."]) == :step(:north)
   expect first_move([".31", "..2", "F.."]) == :step(:south)

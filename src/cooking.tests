@@ -138,7 +138,7 @@ test "a dish is left in even if its next stage is plain work" {
   expect counts(one_rack, work) == "0 0 7 10 on turn 17"
 }
 
-test "a station that's merely in use holds nothing up" {
+test "a ready dish comes out if its next station is merely in use" {
   work = orders_of(["Pie", "Slice"], rack_menu)
   expect turns_at("Oven", 0, shared_rack, work) == [1, 2, 6, 7]
   expect counts(shared_rack, work) == "1 4 6 15, 0 0 12 0 on turn 26"
@@ -174,7 +174,7 @@ test "a dish that needs only the station that it's in comes out as soon as it's 
   expect counts(one_rack, helpers.one_each(["Oven*2+3, Oven"])) == "0 0 5 3 on turn 8"
 }
 
-test "if that station has a twin, the dish comes out although the twin is full" {
+test "a dish that next needs its own station comes out, although that station's twin is full" {
   work = orders_of(["Tart Twice"], ["Tart: Rack*1+12", "Twice: Rack*1+1, Rack"])
   expect turns_at("Rack", 1, ["R1R"], work) == [2, 4, 5]
 }
@@ -192,7 +192,7 @@ test "a dish that only needs turning doesn't wait for the other grill" {
   expect counts(rows, work) == "5 0 6 94 on turn 105"
 }
 
-test "nor does one that needs plain work in its oven wait for a colleague's" {
+test "a dish that next needs plain work in its own oven doesn't wait for a colleague's oven" {
   rows: [Str] = ["#v#v#C", "..1.2.", "......"]
   work = orders_of(["Glaze", "Roast"], ["Glaze: Oven*2+3, Oven", "Roast: Oven*2+200"])
   expect turns_at("Oven", 0, rows, work).last() == 8

@@ -56,7 +56,7 @@ test "a saving that comes of removing a door has a warning" {
   expect restored.contains("The layouts are the same") and not restored.contains("Not every")
 }
 
-test "the warning gives the first name alphabetically, whatever its case and accents" {
+test "the warning about doors gives the first name alphabetically, whatever its case and accents" {
   (first, later) = each(("Grill", "Oven"), ("bin", "Wok"), ("Étuve", "Evier"))
   (west, east) = each((first, later), (later, first))
   screen = after("2lls{west}\rls{east}\r52dhd5").screen

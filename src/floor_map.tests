@@ -40,7 +40,7 @@ test "a mark leaves the title whole, however narrow the room" {
   expect top.starts_with("╭ Kitchen ") and top.contains("▲") and top.trim().ends_with("╮")
 }
 
-test "it can be drawn at any size" {
+test "a map can be drawn at any size" {
   (columns, rows) = (each(0..10), each(0..6))
   screen = drawn(of_layout(sketch(["F.", ".X"])), (columns, rows))
   expect screen.contains("Fri") == (columns >= 5 and rows >= 3)

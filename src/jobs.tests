@@ -31,7 +31,7 @@ test "a stage may have a cooking time, and is then written with both numbers" {
   expect recipe.line() == "Stew: Pot*1+999, Oven*2+1, Pass"
 }
 
-test "anything else after a star is refused" {
+test "anything after a star but turns of work, or of work and cooking, is refused" {
   numbers =
     each("2+0", "2+1000", "2+", "+6", "2+3+4", "0+6", "1000+6", "2++6", "+2+6", "2+6*2", "+")
   expect parse_recipe("Bake: Oven*{numbers}") fails :bad_turns

@@ -72,7 +72,7 @@ test "during a replay, scrolling starts from what's shown and then stays put" {
   expect marks(ended) == "◀◀▶▶▼▼" and ended.contains("All 32 32 0")
 }
 
-test "the capitals scroll the walk's map, which plays no turn and chooses no baseline" {
+test "H, J, K and L scroll the walk's map, which plays no turn and chooses no baseline" {
   typed = after(to_far_corner, in_hall())
   expect typed.screen.contains("Pas") and marks(typed.screen) == "◀▲"
   expect typed.screen.contains("After turn 0") and typed.plan == in_hall()

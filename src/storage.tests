@@ -15,7 +15,7 @@ fn saved_width() -> Size { opened().plan.room.tiles.width }
 
 const changes_in_a_save = 10
 
-test "the faults below reach every change that a save makes to the disk" {
+test "the faults in these tests reach every change that a save makes to the disk" {
   opened().save(plan_of(2))
   before = Disk.changes_tried
   opened().save(plan_of(3))

@@ -33,7 +33,7 @@ test "each key is a turn for everyone" {
   expect screen.contains("(2)═══") and screen.contains("at Oven, 1 of 9 0 0 1")
 }
 
-test "Up and Down walk too" {
+test "the Up and Down arrows walk her cook" {
   expect played("l\x1b[B\x1b[A").contains("heading for Fridge 3 0 0")
 }
 
