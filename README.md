@@ -1,15 +1,65 @@
 # Walk the Dinner Rush
 
-Test a kitchen's layout before you buy the counters. Walk one cook through a stack of orders while
-colleagues and open oven doors get in the way. Then move a station, and see exactly how many steps
-and waits that saves on the same orders.
+This program lets a cafe owner test a kitchen's layout before buying the counters. You enter the
+kitchen, some recipes and a sample of orders, and walk one cook through the rush while colleagues and
+open oven doors get in the way. Then you move a station, and see exactly how many steps and waits
+that saves on the same orders.
 
     stet build             # writes tmp/main
     tmp/main               # a sample cafe, kept in sample-cafe.json once you change it
     tmp/main mine.json     # your own kitchen, which starts as an empty room
 
-It suits a terminal of 80 by 24 or more. Edits are saved as you make them. The keys 1 to 5 choose a
-screen, and q quits.
+It suits a terminal of 80 by 24 or more. Edits are saved as you make them.
+
+## Your first kitchen
+Run `tmp/main mine.json`, where there's no such file yet. It opens in Layout, with the cursor at the
+top left. Type just the keys below, and press Space or Enter only where they're named. The letters
+h, j, k and l move left, down, up and right, as the arrows do.
+
+| To do this | Type |
+|-|-|
+| Add a Pass, where dishes are served. | `s` `Pass` Enter |
+| Add a Grill, six squares to its right. | `llllll` `s` `Grill` Enter |
+| Add a cook beside the Pass. | `hhhhh` `c` |
+| Write a recipe that takes two turns at the Grill. | `3` `a` `Toast: Grill*2, Pass` Enter |
+| Add one order of it. | `4` `a` |
+| Open Walk, with the digit one. | `1` |
+| Walk to the Grill, and make the toast. | `llll` Space Space |
+| Walk back and serve it. | `hhhh` Space |
+| In Layout, carry the Grill three squares nearer. | `2` `lllll` Enter `hhh` Enter |
+| Compare the two layouts. | `5` |
+
+Your walk ends with "Every dish is served, in 11 turns." Compare shows the worn paths and the counts
+of both layouts, and says:
+
+    Now: 6 fewer steps and the same waits. Done on turn 5, against 11 before.
+
+Press q to quit. Both layouts will be there when you open mine.json again.
+
+## The sample cafe
+The sample has four cooks and twelve orders, and its fridge is in a far corner. Run `tmp/main`, and
+carry the fridge to the counter three squares left of Prep.
+
+| To do this | Type |
+|-|-|
+| In Layout, go one square down and eleven right, and pick it up. | `2` `j` `lllllllllll` Enter |
+| Go two squares down and six left, and put it down. | `jj` `hhhhhh` Enter |
+| Compare the two layouts. | `5` |
+
+Compare then says:
+
+    Now: 154 fewer steps and 5 more waits. Done on turn 142, against 172 before.
+
+**A small saving may be luck.** Ties between equally short routes go by the compass: north, east,
+south and then west. That changes who meets whom for the rest of the rush. The sample's own mirror
+image, left to right, has all the same distances, and yet it seems to save 26 of the 504 steps:
+
+    Now: 26 fewer steps and 7 more waits. Done on turn 166, against 172 before.
+
+So don't buy counters for a difference of that size until you've tried it with other orders too.
+
+## The keys
+The keys 1 to 5 choose a screen, and q quits.
 
 | Screen | Keys |
 |-|-|
@@ -24,40 +74,6 @@ On screens 2 to 5, u undoes an edit. Page Up and Page Down scroll a crew of more
 A map that doesn't fit has ◀, ▲, ▶ or ▼ on each side where squares are hidden. It follows a cook
 until you scroll it, and again after r, another screen or a turn of your walk. In Layout it follows
 the cursor.
-
-To try it, open the sample, press 2, and carry the fridge from the right wall to the counter three
-squares left of Prep. Then press 5:
-
-    Now: 154 fewer steps and 5 more waits. Done on turn 142, against 172 before.
-
-## The baseline
-Compare's "before" is the **baseline**, which is saved with the plan. A new kitchen has none. Once it
-can cook the orders, its layout becomes the baseline as soon as you look at Compare, walk a turn or
-carry something. For a carry, that's the layout from before the move. No other edit sets one.
-
-Once Compare has shown a baseline, only b and s there, or undoing them, change it. Until then,
-undoing the carry that set it takes it back. Looking and walking leave nothing to undo.
-
-If only the baseline can't cook the orders, as after you rename a station, Compare says why. To keep
-it, press s, correct it in Layout, and press s in Compare again. To discard it, press b.
-
-## Doors
-A station that you add gets a door if any of that name, in either layout, has one. It opens where one
-press of d would put it: onto the first of north, east, south and west that's floor, if any is.
-Renaming leaves a door as it is.
-
-A missing door can look like a saving. So while some stations of a name have one and others don't,
-counting both layouts, Compare adds "Not every Oven has a door." It gives the first such name
-alphabetically.
-
-## If it says "Not saved"
-A save can fail, as when another run has changed the file. If a run ends that way, by q, a signal
-that it can handle or a closed terminal, it writes the plan to a new file beside the first. For
-mine.json that's mine.json.unsaved-1, or the lowest number that's free, and it opens like any plan.
-The plan is also printed, with a message that names the file.
-
-If that file can't be written either, as on a full disk or in a read-only folder, the plan is only
-printed. **Closing the terminal then loses it,** so quit with q, and copy it from the screen.
 
 ## How a rush goes
 - In each turn, every cook takes a step, works, waits or is idle. They move in order of their numbers,
@@ -95,8 +111,63 @@ it, and both numbers go from 1 to 999.
 - **Idle cooks yield to all the others,** whatever their numbers. A colleague stays put, and you may
   walk, unless you've been squeezed past in that turn. Standing still counts as idle, and not as a wait.
 
+## The baseline
+Compare's "before" is the **baseline**, which is saved with the plan. A new kitchen has none. Once it
+can cook the orders, its layout becomes the baseline as soon as you look at Compare, walk a turn or
+carry something. For a carry, that's the layout from before the move. No other edit sets one.
+
+Once Compare has shown a baseline, only b and s there, or undoing them, change it. Until then,
+undoing the carry that set it takes it back. Looking and walking leave nothing to undo.
+
+If only the baseline can't cook the orders, as after you rename a station, Compare says why. To keep
+it, press s, correct it in Layout, and press s in Compare again. To discard it, press b.
+
+## Doors
+A station that you add gets a door if any of that name, in either layout, has one. It opens where one
+press of d would put it: onto the first of north, east, south and west that's floor, if any is.
+Renaming leaves a door as it is.
+
+A door is remembered only while a station of that name with a door is left in either layout. So if
+you clear the only Oven before there's a baseline, and add it again, it has no door until you press d.
+
+A missing door can look like a saving. So while some stations of a name have one and others don't,
+counting both layouts, Compare adds "Not every Oven has a door." It gives the first such name
+alphabetically.
+
+## If it says "Not saved"
+A save can fail, as when another run has changed the file. If a run ends that way, by q, a signal
+that it can handle or a closed terminal, it writes the plan to a new file beside the first. For
+mine.json that's mine.json.unsaved-1, or the lowest number that's free, and it opens like any plan.
+The plan is also printed, with a message that names the file.
+
+If that file can't be written either, as on a full disk or in a read-only folder, the plan is only
+printed. **Closing the terminal then loses it,** so quit with q, and copy it from the screen.
+
+## The files that it uses
+The program reads and saves your plan's file, and may write an unsaved plan beside it. Even so,
+package.stet allows it to edit **any file**. That's because a plan can be in any folder, and a limit
+there has no way to name a new file beside the one that you give.
+
+Two claims, which the compiler checks, keep the program to its own files. One in src/main.stet says
+that only three functions use files at all: those that open a plan, save it and keep an unsaved one.
+One in src/storage.stet says that the last of those can only create a new file. Which names those
+three use is only tested. The program can't use the network or run other programs.
+
 ## What's proved, and what's only tested
-Proved, for any moves in any kitchen:
+A rule that's *proved* has been checked for every possible kitchen and every move. One that's only
+*tested* has held in the examples that were tried.
+
+It's proved that a dish advances only at the right station and in recipe order, that cooks never
+share a square or step onto a counter or an open door, and that colleagues take a shortest open
+route. It's also proved that both layouts get identical orders, and that each cook's steps and waits
+are counted exactly.
+
+Reading what you type, editing, saving, adding up the totals and drawing the screens are only tested.
+So is the rule that every rush comes to an end. No proof can say that real cooks will walk as these
+ones do.
+
+### The proofs in detail
+These rules are proved, for any moves in any kitchen:
 - Each order goes to its own cook, with every stage of its recipe once and in order. A dish advances
   only at its next station, one turn of work at a time.
 - Cooks move one square at a time, stay on the floor, never share a square, and never step onto an
@@ -134,7 +205,7 @@ Proved, for any moves in any kitchen:
 - Once the screen has closed, the plan is saved, or else the program tries to keep it in a new file.
   For that it uses only a library call that refuses a name that's taken.
 
-Where the proofs stop:
+### Where the proofs stop
 - They start from the plan as the program has read it. Reading a recipe's stations and times from
   what you type, and reading the plan's file, are only tested.
 - They take as given which squares are floor, where a station and its door are, which way each
@@ -154,9 +225,12 @@ Where the proofs stop:
 - The rest of scrolling is only tested: the marks on the border, following a cook, keeping Compare's
   two maps together, and leaving the plan and the counts alone.
 
-The tests play drawn kitchens beside a plain version of the rules, in src/plain_rush.tests. They try
-saving with a power cut or a disk error at each step, and from three runs at once.
+### The tests
+The tests play random kitchens beside a plain version of the rules, in src/plain_rush.tests. They try
+saving with a power cut or a disk error at each step, and from three runs at once. To check
+the proofs and run the tests, use `stet prove --thorough` and `stet test --thorough --scripts`.
 
+## How long it takes
 A cafe's comparison is immediate. One with 12 cooks and 500 orders on 40 by 30 squares takes a few
 seconds, or 7 to 12 if every dish cooks alone for 999 turns, or three minutes if every stage is 999
 turns of work. The keys keep working meanwhile. Taking a turn back replays the walk, so in that

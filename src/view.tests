@@ -1,13 +1,28 @@
 import random
 import ./app { Plan }
 import ./helpers { orders_of }
+import ./jobs { Jobs }
+import ./layout { Layout }
 import ./sample { sketch }
-import ./screen_helpers { OpenPlan, down, galley, left, page_down, page_up, right, up }
+import ./screen_helpers { OpenPlan, compared, down, galley, left, page_down, page_up, right, up }
 
 // The numbers that begin the rows of the crew's table.
 fn listed_cooks(screen: Str) -> List<Int> {
   rows = screen.cut_text("│Cook ").1 else panic("the screen has no table")
   rows.lines().filter_map(row => row.trim_prefix("│").cut(' ').0.to_int())
+}
+
+test "README.md's first kitchen is entered, walked and compared with the keys that it gives" {
+  var opened = OpenPlan.new(Plan { room: Layout.bare(12, 7), work: Jobs {} })
+  _ = opened.press("sPass\rllllllsGrill\rhhhhhc3aToast: Grill*2, Pass\r4a")
+  expect opened.press("1llll  hhhh ").contains("Every dish is served, in 11")
+  expect opened.press("2lllll\rhhh\r5")
+    .contains("Now: 6 fewer steps and the same waits. Done on turn 5, against 11 before.")
+}
+
+test "the sample's fridge is carried with the keys that README.md gives" {
+  expect compared("2jlllllllllll\rjjhhhhhh\r")
+    .contains("Now: 154 fewer steps and 5 more waits. Done on turn 142, against 172 before.")
 }
 
 test "Page Down and Page Up reach a crew of six, in Walk and in Compare" {
